@@ -1,0 +1,17 @@
+# Notes
+
+## Open questions
+- **What is the spacing across a half-drop pattern?** Mills quote it both ways. Here `across` is the
+  distance from one column of motifs to the next, so a motif comes back level after twice that.
+- **Can a pattern meet itself turned round?** The spec gives only spacings, so no symmetry is
+  assumed. A seam whose naps would differ once it's opened flat, such as two top edges with both
+  naps running down, is a contradiction by itself.
+- **Where do edges of different lengths meet?** At their middles, unless the seam gives a mark on each.
+
+## Rules that must always hold
+1. The pattern meets along the stitching line of every seam, whatever the allowances are.
+2. The nap runs the way that each panel asks, however much turning it would save.
+3. Every panel is cut once, at its finished size plus its allowances.
+4. No panel overlaps another or hangs off the fabric, and the length to buy covers them all.
+5. If my matches contradict each other, I'm told which seams are involved, and get no layout.
+6. A job that can be cut is never refused.
