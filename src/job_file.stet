@@ -1,0 +1,175 @@
+// Reads a job from text. README.md describes the format.
+import unicode
+import ./geometry { Side }
+import ./jobs { Allowances, Fabric, Job, Mark, Nap, Panel, Seam }
+import ./lengths { Extent, Length }
+import ./pattern { Repeat }
+
+// `line` is none if the mistake is in the file as a whole.
+pub data Mistake { line: Size?, message: Text }
+
+// What's wrong with a line, before its number is added.
+data BadLine { message: Text }
+
+// The name=value words of a line. Each is removed as it's read, so any that are left are unknown.
+type Settings { unread: Map<Text, Text> }
+
+fn Settings.new(words: [Str]) -> Settings {
+  var unread = Map<Text, Text>()
+  for word in words {
+    (name, some(value)) = word.cut('=')
+      else fail BadLine { message: "expected name=value, not {word}" }
+    if unread.has(name) { fail BadLine { message: "{name} is given twice" } }
+    unread[name] = value
+  }
+
+  Settings { unread }
+}
+
+fn Settings.required(edit self, name: Str) -> Text {
+  @unread.swap_remove(name) else fail BadLine { message: "{name}= is missing" }
+}
+
+fn Settings.extent(edit self, name: Str) -> Extent {
+  length = read_length(name, @required(name))
+  Extent.of(length) else fail BadLine { message: "{name} must be more than 0" }
+}
+
+fn Settings.optional_length(edit self, name: Str) -> Length? {
+  read_length(name, try @unread.swap_remove(name))
+}
+
+fn Settings.finish(self) {
+  for name, _ in @unread {
+    fail BadLine { message: "{name}= isn't a setting of this line" }
+  }
+}
+
+fn read_length(what: Str, text: Str) -> Length {
+  lengths.read(text) else {
+    rule = "a number from 0 to {lengths.max_units} with at most 4 decimal places"
+    fail BadLine { message: "{what} must be {rule}, not \"{text}\"" }
+  }
+}
+
+fn read_fabric(words: [Str]) -> Fabric {
+  var settings = Settings(words)
+  width = settings.extent("width")
+  across = settings.extent("across")
+  along = settings.extent("along")
+  kind: pattern.Kind = match settings.required("repeat") {
+    "straight" => :straight
+    "half-drop" => :half_drop
+    else => fail BadLine { message: "repeat must be straight or half-drop" }
+  }
+
+  settings.finish()
+  Fabric { width, repeat: Repeat { across, along, kind } }
+}
+
+fn read_allowance(edit settings: Settings, edge: Side, general: Length?) -> Length {
+  own = settings.optional_length("allowance.{edge.name}")
+  own else general else fail BadLine { message: "allowance= is missing" }
+}
+
+fn read_panel(words: [Str]) -> Panel {
+  name = words.first() else fail BadLine { message: "a panel needs a name" }
+  if name.has('=') or name.has('@') or name.char_list().any(c => c.is_unsafe_to_print()) {
+    fail BadLine { message: "a panel's name comes first, and has no =, @ or control character" }
+  }
+
+  var settings = Settings(words[1..])
+  width = settings.extent("width")
+  height = settings.extent("height")
+  nap = Nap.from_name(settings.required("nap"))
+    else fail BadLine { message: "nap must be down, up, left or right" }
+  general = settings.optional_length("allowance")
+  top = read_allowance(edit settings, :top, general)
+  right = read_allowance(edit settings, :right, general)
+  bottom = read_allowance(edit settings, :bottom, general)
+  left = read_allowance(edit settings, :left, general)
+  settings.finish()
+  Panel { name, width, height, nap, allowances: Allowances { top, right, bottom, left } }
+}
+
+// Reads PANEL.EDGE@DISTANCE. With no distance, the mark is at the middle of the edge.
+fn read_mark(word: Str, panels: [Panel], positions: Map<Text, Size>) -> Mark {
+  (place, written_distance) = word.cut('@')
+  (name, some(edge_name)) = place.cut_last('.')
+    else fail BadLine { message: "expected PANEL.EDGE, not {word}" }
+  panel = positions.get(name) else fail BadLine { message: "no panel is named {name}" }
+  edge = Side.from_name(edge_name)
+    else fail BadLine { message: "an edge is top, right, bottom or left, not \"{edge_name}\"" }
+  edge_length = panels[panel].edge_length(edge)
+  written = written_distance else return Mark { panel, edge, distance: edge_length / 2 }
+  distance = read_length("a mark", written)
+  if distance > edge_length {
+    fail BadLine { message: "{word} is off the edge, which is {lengths.show(edge_length)} long" }
+  }
+
+  Mark { panel, edge, distance }
+}
+
+fn read_seam(line: Size, words: [Str], panels: [Panel], positions: Map<Text, Size>) -> Seam {
+  [first, second] = words
+    else fail BadLine { message: "a seam joins two edges, as in a.right b.left" }
+  if first.has('@') != second.has('@') {
+    fail BadLine { message: "give a mark on both edges, or on neither to join their middles" }
+  }
+
+  Seam {
+    first: read_mark(first, panels, positions),
+    second: read_mark(second, panels, positions),
+    line,
+    text: "{first} {second}",
+  }
+}
+
+// Calls `handle` with the number, the first word and the other words of each line that has any.
+fn each_statement(text: Str, handle: fn(Size, Str, [Str]) fails BadLine) {
+  for index, line in text.trim_prefix("\u{feff}").lines() {
+    words = unicode.words(line.cut('#').0).list()
+    keyword = words.first() else continue
+    handle(index + 1, keyword, words[1..]) catch e {
+      fail Mistake { line: index + 1, message: e.message }
+    }
+  }
+}
+
+pub fn read(text: Str) -> Job {
+  var fabric: Fabric? = none
+  var panels = List<Panel>(), positions = Map<Text, Size>()
+  each_statement(text, (_, keyword, words) => match keyword {
+    "fabric" => {
+      if fabric is not none { fail BadLine { message: "a job has only one fabric" } }
+      fabric = read_fabric(words)
+    }
+    "panel" => {
+      panel = read_panel(words)
+      if positions.has(panel.name) {
+        fail BadLine { message: "two panels are named {panel.name}" }
+      }
+
+      positions[panel.name] = panels.size
+      panels.push(panel)
+    }
+    "seam" => {}
+    else => fail BadLine { message: "expected fabric, panel or seam, not {keyword}" }
+  })
+
+  // Seams are read last, so that one can come before its panels.
+  var seams = List<Seam>()
+  each_statement(text, (line, keyword, words) => {
+    if keyword == "seam" { seams.push(read_seam(line, words, panels, positions)) }
+  })
+
+  if panels.is_empty() {
+    fail Mistake { line: none, message: "the job has no panels" }
+  }
+
+  Job {
+    fabric: fabric else fail Mistake { line: none, message: "the job has no fabric" },
+    panels,
+    seams,
+  }
+}

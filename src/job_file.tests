@@ -1,0 +1,78 @@
+const fabric_line = "fabric width=137 across=32 along=45.5 repeat=half-drop"
+const seat_line = "panel seat width=60 height=55 nap=left allowance=1.5 allowance.top=4"
+const whole_job = "{fabric_line}\n{seat_line}\nseam seat.top@2.5 seat.bottom@60\n"
+
+// Returns the message for a line that follows a fabric and a seat.
+fn complaint(line: Str) -> Text {
+  _ = read("{fabric_line}\n{seat_line}\n{line}") catch e {
+    expect e.line == 3
+    return e.message
+  }
+
+  "accepted"
+}
+
+test "reads a fabric, a panel and a seam" {
+  job = read(whole_job)
+  repeat = Repeat { across: 3_200_000, along: 4_550_000, kind: :half_drop }
+  expect job.fabric == Fabric { width: 13_700_000, repeat }
+  allowances = Allowances { top: 400_000, right: 150_000, bottom: 150_000, left: 150_000 }
+  expect job.panels
+    == [Panel { name: "seat", width: 6_000_000, height: 5_500_000, nap: :left, allowances }]
+  expect job.seams[0].first == Mark { panel: 0, edge: :top, distance: 250_000 }
+  expect job.seams[0].second == Mark { panel: 0, edge: :bottom, distance: 6_000_000 }
+  expect job.seams[0].line == 3
+}
+
+test "a seam with no marks joins the middles, and lines can come in any order" {
+  job = read("\u{feff}seam seat.top seat.left # note\r\n\r\n\t{seat_line}\r\n{fabric_line}")
+  expect job.seams[0].first.distance == 3_000_000
+  expect job.seams[0].second.distance == 2_750_000
+  expect job.seams[0].text == "seat.top seat.left"
+}
+
+test "a mistake in a panel is explained" {
+  expect complaint("panel") == "a panel needs a name"
+  expect complaint(seat_line) == "two panels are named seat"
+  expect complaint(each("panel width=1", "panel a@b", "panel a\u{1b}")).contains("name comes first")
+  expect complaint("panel a 60") == "expected name=value, not 60"
+  expect complaint("panel a width=1 width=2") == "width is given twice"
+  expect complaint("panel a width=0") == "width must be more than 0"
+  expect complaint("panel a width=-1").starts_with("width must be a number from 0 to 1000000")
+  expect complaint("panel a width=1 height=1") == "nap= is missing"
+  expect complaint("panel a width=1 height=1 nap=any") == "nap must be down, up, left or right"
+  expect complaint("panel a width=1 height=1 nap=up allowance.top=1") == "allowance= is missing"
+  expect complaint("panel a width=1 height=1 nap=up allowance=0 allowance.tpo=1")
+    == "allowance.tpo= isn't a setting of this line"
+}
+
+test "a mistake in a seam is explained" {
+  expect complaint("seam seat.top") == "a seam joins two edges, as in a.right b.left"
+  expect complaint("seam seat seat.top") == "expected PANEL.EDGE, not seat"
+  expect complaint("seam seat.top arm.top") == "no panel is named arm"
+  expect complaint("seam seat.top seat.front").starts_with("an edge is top, right, bottom or left")
+  expect complaint("seam seat.top@1 seat.left").starts_with("give a mark on both edges")
+  expect complaint("seam seat.top@56 seat.left@56")
+    == "seat.left@56 is off the edge, which is 55 long"
+}
+
+test "a job has one fabric and some panels, and nothing else" {
+  expect complaint(fabric_line) == "a job has only one fabric"
+  expect complaint("cushion a") == "expected fabric, panel or seam, not cushion"
+  expect read(seat_line) fails Mistake { line: none, message: "the job has no fabric" }
+  expect read(fabric_line) fails Mistake { line: none, message: "the job has no panels" }
+  expect read(fabric_line.replace("half-drop", "brick")) fails Mistake {
+    message: "repeat must be straight or half-drop",
+    ..,
+  }
+}
+
+test "a damaged job is read or refused, and never panics" (position: u8, new_byte: u8?) {
+  var input = copy whole_job.bytes
+  index = Int(position) % input.size
+  if new_byte is some(byte) { input[index] = byte } else { input.truncate(index) }
+  _ = read(input.utf8_lossy()) catch e {
+    expect not e.message.is_empty()
+    return
+  }
+}
