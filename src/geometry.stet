@@ -21,6 +21,10 @@ pub fn Rect.overlaps(self, other: Rect) -> Bool {
   @left < other.right and other.left < @right and @top < other.bottom and other.top < @bottom
 }
 
+pub fn Rect.contains(self, other: Rect) -> Bool {
+  @left <= other.left and other.right <= @right and @top <= other.top and other.bottom <= @bottom
+}
+
 pub type Side = top | right | bottom | left
 
 pub table opposite(side: Side) -> Side {

@@ -22,6 +22,53 @@ pub fn Repeat.phase(self, point: Point) -> Point {
   Point { x: point.x.floor_mod(@across), y: y.floor_mod(@along) }
 }
 
+pub spec data Steps { columns: Int, rows: Int }
+
+// The pattern in the spec's words: it's the same after a whole number of columns and rows, where
+// each column of a half-drop is half a repeat further along than the last.
+pub spec fn is_shift(repeat: Repeat, x: Int, y: Int, steps: Steps) -> Bool {
+  half_rows = 2 * steps.rows + if repeat.kind is :half_drop { steps.columns } else { 0 }
+  x == steps.columns * repeat.across and 2 * y == half_rows * repeat.along
+}
+
+pub spec fn repeats_after(repeat: Repeat, x: Int, y: Int) -> Bool {
+  any steps: Steps { is_shift(repeat, x, y, steps) }
+}
+
+// Returns true if the pattern looks the same from any two points that are `shift` apart.
+pub fn Repeat.lines_up(self, shift: Point) -> Bool {
+  claim result == repeats_after(self, shift.x, shift.y)
+
+  proof phase_is_a_shift_away(self, shift)
+  @phase(shift) == Point { x: 0, y: 0 }
+}
+
+proof fn phase_is_a_shift_away(repeat: Repeat, point: Point) {
+  claim repeats_after(repeat, point.x - repeat.phase(point).x, point.y - repeat.phase(point).y)
+
+  phase = repeat.phase(point)
+  columns = point.x.floor_div(repeat.across)
+  level_rows = (point.y - columns.floor_mod(2) * repeat.drop()).floor_div(repeat.along)
+  rows = level_rows - if repeat.kind is :half_drop { columns.floor_div(2) } else { 0 }
+  prove is_shift(repeat, point.x - phase.x, point.y - phase.y, Steps { columns, rows }) by {
+    cases repeat.kind
+    cases columns.floor_mod(2) == 0
+  }
+}
+
+proof fn shift_has_no_phase(repeat: Repeat, shift: Point, steps: Steps) {
+  require is_shift(repeat, shift.x, shift.y, steps)
+  claim repeat.phase(shift) == Point { x: 0, y: 0 }
+
+  prove shift.x.floor_div(repeat.across) == steps.columns
+
+  level_rows = steps.rows + if repeat.kind is :half_drop { steps.columns.floor_div(2) } else { 0 }
+  prove shift.y - steps.columns.floor_mod(2) * repeat.drop() == level_rows * repeat.along by {
+    cases repeat.kind
+    cases steps.columns.floor_mod(2) == 0
+  }
+}
+
 test "a straight repeat is level in every column" {
   repeat = Repeat { across: 10, along: 8, kind: :straight }
   expect repeat.phase(Point { x: each(-7, 3, 13, 23), y: each(-7, 1, 9) }) == Point { x: 3, y: 1 }

@@ -1,0 +1,126 @@
+// A layout, the rules that it has to follow, and the check that it does.
+import ./geometry { Point, Rect, Side, Turn, opposite }
+import ./jobs { Job, Mark, Panel, Seam }
+import ./pattern { repeats_after }
+
+// `area` is the outline to cut, with the allowances inside it.
+pub data Cut { area: Rect, turn: Turn }
+
+// There's a cut for each of the job's panels, in the same order.
+pub data Layout { cuts: List<Cut>, length: Int }
+
+// The rules are stated from the spec's words, and call none of the code that places panels.
+
+// Returns a step on a panel as a step on the fabric.
+spec fn turned(turn: Turn, right: Int, down: Int) -> (Int, Int) {
+  match turn {
+    :upright => (right, down)
+    :quarter => (-down, right)
+    :half => (-right, -down)
+    :three_quarters => (down, -right)
+  }
+}
+
+spec fn nap_is_right(panel: Panel, cut: Cut) -> Bool {
+  (right, down) = match panel.nap {
+    :down => (0, 1)
+    :up => (0, -1)
+    :right => (1, 0)
+    :left => (-1, 0)
+  }
+
+  turned(cut.turn, right, down) == (0, 1)
+}
+
+spec fn size_is_right(panel: Panel, cut: Cut) -> Bool {
+  width = panel.width + panel.allowances.left + panel.allowances.right
+  height = panel.height + panel.allowances.top + panel.allowances.bottom
+  size = (cut.area.right - cut.area.left, cut.area.bottom - cut.area.top)
+  size == if cut.turn is :upright | :half { (width, height) } else { (height, width) }
+}
+
+spec fn is_on_fabric(area: Rect, width: Int, length: Int) -> Bool {
+  0 <= area.left and area.right <= width and 0 <= area.top and area.bottom <= length
+}
+
+spec fn are_apart(a: Rect, b: Rect) -> Bool {
+  a.right <= b.left or b.right <= a.left or a.bottom <= b.top or b.bottom <= a.top
+}
+
+// Returns the point of the fabric that's on a stitching line, `step` clockwise from its mark.
+spec fn stitch(panel: Panel, cut: Cut, mark: Mark, step: Int) -> (Int, Int) {
+  (right, down) = match mark.edge {
+    :top => (mark.distance + step, 0)
+    :right => (panel.width + 0, mark.distance + step)
+    :bottom => (mark.distance - step, panel.height + 0)
+    :left => (0, mark.distance - step)
+  }
+
+  (x, y) = turned(cut.turn, panel.allowances.left + right, panel.allowances.top + down)
+  match cut.turn {
+    :upright => (cut.area.left + x, cut.area.top + y)
+    :quarter => (cut.area.right + x, cut.area.top + y)
+    :half => (cut.area.right + x, cut.area.bottom + y)
+    :three_quarters => (cut.area.left + x, cut.area.bottom + y)
+  }
+}
+
+// Seen from the face, a seam runs clockwise round one of its panels and the other way round the
+// other. The pattern has to meet at every point of it.
+spec fn pattern_meets(job: Job, cuts: [Cut], seam: Seam) -> Bool {
+  every step: Int {
+    a = stitch(job.panels[seam.first.panel], cuts[seam.first.panel], seam.first, step)
+    b = stitch(job.panels[seam.second.panel], cuts[seam.second.panel], seam.second, -step)
+    repeats_after(job.fabric.repeat, a.0 - b.0, a.1 - b.1)
+  }
+}
+
+pub spec fn follows_rules(job: Job, layout: Layout) -> Bool {
+  cuts = layout.cuts
+  cuts.size == job.panels.size
+    and every i, cut in cuts {
+      nap_is_right(job.panels[i], cut)
+        and size_is_right(job.panels[i], cut)
+        and is_on_fabric(cut.area, job.fabric.width, layout.length)
+    }
+    and every i in 0..cuts.size {
+      every j in 0..i { are_apart(cuts[i].area, cuts[j].area) }
+    }
+    and every seam in job.seams { pattern_meets(job, cuts, seam) }
+}
+
+fn is_cut_for(panel: Panel, cut: Cut) -> Bool {
+  claim result == (nap_is_right(panel, cut) and size_is_right(panel, cut))
+
+  cut.turn == panel.nap.turn and cut.area == Rect.at(cut.area.corner(), panel.cut_size())
+}
+
+fn is_matched(job: Job, cuts: [Cut], seam: Seam) -> Bool {
+  require cuts.size == job.panels.size, seam.first.panel < cuts.size, seam.second.panel < cuts.size
+  claim if result and every i, cut in cuts {
+    nap_is_right(job.panels[i], cut) and size_is_right(job.panels[i], cut)
+  } {
+    pattern_meets(job, cuts, seam)
+  }
+
+  first = cuts[seam.first.panel]
+  second = cuts[seam.second.panel]
+  a = first.area.corner().plus(job.panels[seam.first.panel].mark_in_cut(seam.first))
+  b = second.area.corner().plus(job.panels[seam.second.panel].mark_in_cut(seam.second))
+  first.turn.side(seam.first.edge) == opposite(second.turn.side(seam.second.edge))
+    and job.fabric.repeat.lines_up(a.minus(b))
+}
+
+pub fn is_sound(job: Job, layout: Layout) -> Bool {
+  claim if result { follows_rules(job, layout) }
+
+  cuts = layout.cuts
+  if cuts.size != job.panels.size { return false }
+  fabric = Rect { left: 0, top: 0, right: job.fabric.width, bottom: layout.length }
+  for i, cut in cuts {
+    if not is_cut_for(job.panels[i], cut) or not fabric.contains(cut.area) { return false }
+    if cuts[..i].any(other => other.area.overlaps(cut.area)) { return false }
+  }
+
+  job.seams.all(seam => is_matched(job, cuts, seam))
+}

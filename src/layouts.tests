@@ -1,0 +1,50 @@
+import ./job_file
+import ./lengths { ticks_per_unit }
+
+// The cuts are 22 by 22 and 26 by 26.
+const pair = """
+  fabric width=70 across=10 along=8 repeat=half-drop
+  panel a width=20 height=20 nap=down allowance=1
+  panel b width=20 height=20 nap=down allowance=3
+  seam a.right b.left
+  """
+
+fn square(x: Int, y: Int, size: Int, turn: Turn = :upright) -> Cut {
+  corner = Point { x: x * ticks_per_unit, y: y * ticks_per_unit }
+  Cut { area: Rect.at(corner, Point { x: size * ticks_per_unit, y: size * ticks_per_unit }), turn }
+}
+
+fn accepts(second: Cut, length: Int = 100, job: Str = pair) -> Bool {
+  layout = Layout { cuts: [square(0, 2, 22), second], length: length * ticks_per_unit }
+  is_sound(job_file.read(job), layout)
+}
+
+test "the pattern has to meet at the stitching lines, and not at the cut edges" {
+  expect accepts(square(38, 0, 26))
+  expect not accepts(square(42, 2, 26))
+}
+
+test "a neighboring column of a half-drop matches half a repeat along" {
+  expect accepts(square(28, 4, 26))
+  expect not accepts(square(28, 0, 26))
+  expect accepts(square(28, 0, 26), job: pair.replace("half-drop", "straight"))
+}
+
+test "a matched panel is refused if it overlaps or hangs off the fabric" {
+  expect accepts(square(18, 24, 26))
+  expect not accepts(
+    each(square(18, 16, 26), square(48, 4, 26), square(-2, 24, 26), square(28, -4, 26))
+  )
+  expect accepts(square(38, 0, 26), length: 26)
+  expect not accepts(square(38, 0, 26), length: 25)
+}
+
+test "a panel is refused if it's turned, the wrong size or missing" {
+  expect not accepts(square(38, 0, 26, each(:quarter, :half, :three_quarters)))
+  expect not accepts(square(38, 0, 25))
+  expect not accepts(square(38, 0, 26), job: "{pair}\npanel c width=1 height=1 nap=up allowance=0")
+}
+
+test "marks that line up aren't enough if the pattern runs opposite ways" {
+  expect not accepts(square(38, 0, 26), job: pair.replace("b.left", "b.right"))
+}
