@@ -22,6 +22,19 @@ pub fn Repeat.phase(self, point: Point) -> Point {
   Point { x: point.x.floor_mod(@across), y: y.floor_mod(@along) }
 }
 
+// Returns how far `shift` is, across and along, from the nearest shift that lines up.
+pub fn Repeat.miss(self, shift: Point) -> Point {
+  phase = @phase(shift)
+  next_y = (phase.y - @drop()).floor_mod(@along)
+  this_column = Point { x: phase.x, y: min(phase.y, @along - phase.y) }
+  next_column = Point { x: @across - phase.x, y: min(next_y, @along - next_y) }
+  if this_column.x + this_column.y <= next_column.x + next_column.y {
+    this_column
+  } else {
+    next_column
+  }
+}
+
 pub spec data Steps { columns: Int, rows: Int }
 
 // The pattern in the spec's words: it's the same after a whole number of columns and rows, where
@@ -78,4 +91,10 @@ test "a half-drop shifts every other column by half a repeat" {
   repeat = Repeat { across: 10, along: 8, kind: :half_drop }
   expect repeat.phase(Point { x: each(-17, 3, 23), y: 1 }) == Point { x: 3, y: 1 }
   expect repeat.phase(Point { x: each(-7, 13, 33), y: 1 }) == Point { x: 3, y: 5 }
+}
+
+test "a miss is measured to the nearest motif" {
+  repeat = Repeat { across: 10, along: 8, kind: :half_drop }
+  expect repeat.miss(Point { x: 21, y: 7 }) == Point { x: 1, y: 1 }
+  expect repeat.miss(Point { x: 8, y: 4 }) == Point { x: 2, y: 0 }
 }

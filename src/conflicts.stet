@@ -1,0 +1,10 @@
+// The reasons why a job has no layout. Seams and panels are given by their positions in the job.
+import ./geometry { Point }
+
+pub type Conflict =
+  // Opened flat, this seam would have the pattern facing two different ways.
+  | turned(seam: Size)
+  // These seams lead from a panel back to itself, and arrive `miss` away from where they started.
+  | open_loop(seams: List<Size>, miss: Point)
+
+pub data NoLayout { conflicts: List<Conflict> }
