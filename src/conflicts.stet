@@ -6,5 +6,9 @@ pub type Conflict =
   | turned(seam: Size)
   // These seams lead from a panel back to itself, and arrive `miss` away from where they started.
   | open_loop(seams: List<Size>, miss: Point)
+  // This panel is wider than the fabric when it lies the way its nap demands.
+  | too_wide(panel: Size)
+  // Each of these panels fits alone, but the seams between them always push one off the fabric.
+  | crowded(seams: List<Size>, panels: List<Size>)
 
 pub data NoLayout { conflicts: List<Conflict> }

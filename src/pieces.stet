@@ -1,0 +1,111 @@
+// Turns a job into rectangles to pack, and works out how far each group can slide across the
+// fabric. A panel that's nearly as wide as the fabric can't start at every place in the repeat.
+import ./conflicts { Conflict, NoLayout }
+import ./geometry { Point }
+import ./jobs { Fabric, Job }
+import ./matching { Links }
+
+// If its group's origin is at some point, a piece's corner goes `phase` from there, or anywhere
+// else that shows the same part of the pattern.
+pub data Piece { size: Point, group: Size, phase: Point }
+
+// Both ends are included.
+data Span { low: Int, high: Int }
+
+// `origins` has the places across the first repeat where the group's origin leaves every member
+// room on the fabric. They're in order.
+pub type Group { pub readonly members: List<Size>, origins: List<Span> } where origins.size > 0
+
+// A job that's known to have a layout.
+pub data Pieces { fabric: Fabric, all: List<Piece>, groups: List<Group> }
+
+// Returns the least distance to the right that brings the origin from `x` to a place that fits.
+pub fn Group.slide_to_fit(self, x: Int, across: Int) -> Int {
+  place = x.floor_mod(across)
+  span =
+    @origins.first_where(span => span.high >= place) else return @origins[0].low + across - place
+  max(span.low - place, 0)
+}
+
+fn origins_for(piece: Piece, fabric: Fabric) -> List<Span> {
+  across = fabric.repeat.across
+  slack = fabric.width - piece.size.x
+  if slack >= across - 1 { return [Span { low: 0, high: across - 1 }] }
+  flush = (-piece.phase.x).floor_mod(across)
+  if flush + slack < across { return [Span { low: flush, high: flush + slack }] }
+  [Span { low: 0, high: flush + slack - across }, Span { low: flush, high: across - 1 }]
+}
+
+fn intersection(first: [Span], second: [Span]) -> List<Span> {
+  var both = List<Span>()
+  for a in first {
+    for b in second {
+      span = Span { low: max(a.low, b.low), high: min(a.high, b.high) }
+      if span.low <= span.high { both.push(span) }
+    }
+  }
+
+  both
+}
+
+fn shared_origins(members: [Size], pieces: [Piece], fabric: Fabric) -> List<Span> {
+  var origins: List<Span> = [Span { low: 0, high: fabric.repeat.across - 1 }]
+  for member in members {
+    origins = intersection(origins, origins_for(pieces[member], fabric))
+  }
+
+  origins
+}
+
+// Given members that can't all fit, returns some that still can't, but could without any one of
+// them.
+fn fewest_crowded(members: [Size], pieces: [Piece], fabric: Fabric) -> List<Size> {
+  var needed = List<Size>()
+  loop {
+    var origins = shared_origins(needed, pieces, fabric)
+    if origins.is_empty() { return needed.sorted() }
+    for member in members {
+      origins = intersection(origins, origins_for(pieces[member], fabric))
+      if origins.is_empty() {
+        needed.push(member)
+        break
+      }
+    }
+  }
+}
+
+fn crowding(panels: [Size], links: Links) -> Conflict {
+  var seams = panels[1..].flat_map(panel => links.chain(panels[0], panel)).sorted()
+  seams.dedup()
+  :crowded(seams, panels)
+}
+
+// Fails with NoLayout if the job can't be cut from any length of this fabric.
+pub fn Pieces.new(job: Job) -> Pieces {
+  matches = matching.match_seams(job)
+  var all = List.filled_by(job.panels.size, at => Piece {
+    size: job.panels[at].cut_size(),
+    group: 0,
+    phase: matches.phases[at],
+  })
+
+  var conflicts = List<Conflict>(), groups = List<Group>()
+  for at, piece in all {
+    if piece.size.x > job.fabric.width { conflicts.push(:too_wide(at)) }
+  }
+
+  if not conflicts.is_empty() { fail NoLayout { conflicts } }
+  links = Links(job, List.filled_by(job.seams.size, at => Size(at)))
+  for group, members in matches.groups {
+    for member in members { all[member].group = group }
+    origins = shared_origins(members, all, job.fabric)
+    if origins.is_empty() {
+      conflicts.push(crowding(fewest_crowded(members, all, job.fabric), links))
+    } else {
+      groups.push(Group { members, origins })
+    }
+  }
+
+  if not conflicts.is_empty() { fail NoLayout { conflicts } }
+  Pieces { fabric: job.fabric, all, groups }
+}
