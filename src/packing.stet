@@ -1,0 +1,92 @@
+// Places pieces one at a time, each as near the start of the roll as its match allows.
+import ./free_space { FreeSpace, can_hold }
+import ./geometry { Point, Rect }
+import ./pattern { Repeat }
+import ./pieces { Piece, Pieces }
+
+// `corners` has the top left corner of each piece, in the job's order.
+pub data Packing { corners: List<Point>, length: Int }
+
+fn is_earlier(a: Point, b: Point) -> Bool { a.y < b.y or (a.y == b.y and a.x < b.x) }
+
+// Returns the earliest corner in `rect` that shows the same part of the pattern as `target`.
+fn matched_corner(rect: Rect, size: Point, target: Point, repeat: Repeat) -> Point? {
+  claim if result is some(corner) { rect.contains(Rect.at(corner, size)) }
+
+  first = rect.corner().plus(repeat.phase(target.minus(rect.corner())))
+  if first.x + size.x > rect.right { return none }
+
+  // Later columns only repeat the first two, and in a half-drop the second may start sooner.
+  second = Point { x: first.x + repeat.across, y: first.y - repeat.drop() }
+  is_second_sooner = rect.top <= second.y < first.y and second.x + size.x <= rect.right
+  corner = if is_second_sooner { second } else { first }
+  if corner.y + size.y <= rect.bottom { corner } else { none }
+}
+
+// Returns the earliest corner in `rect` for the first piece of a group, which can go anywhere that
+// leaves the rest of its group room across the fabric.
+fn free_corner(rect: Rect, piece: Piece, pieces: Pieces) -> Point? {
+  group = pieces.groups[piece.group]
+  x = rect.left + group.slide_to_fit(rect.left - piece.phase.x, pieces.fabric.repeat.across)
+  if x + piece.size.x <= rect.right { Point { x, y: rect.top } } else { none }
+}
+
+fn earliest_corner(space: FreeSpace, piece: Piece, origin: Point?, pieces: Pieces) -> Point {
+  var best: Point? = none
+  for rect in space.rects {
+    if not can_hold(rect, piece.size) or (best is some(known) and known.y < rect.top) { continue }
+    found = if origin is some(point) {
+      matched_corner(rect, piece.size, point.plus(piece.phase), pieces.fabric.repeat)
+    } else {
+      free_corner(rect, piece, pieces)
+    }
+
+    corner = found else continue
+    if best is some(known) and not is_earlier(corner, known) { continue }
+    best = corner
+  }
+
+  best else panic("the untouched end of the roll has room for any piece")
+}
+
+// For each step, the least width and the least length among the pieces that come after it.
+fn smallest_after(order: [Size], pieces: Pieces) -> List<Point> {
+  var least = Point { x: Int.max_value(), y: Int.max_value() }
+  var sizes = List.filled(order.size, least)
+  for step, at in reverse order {
+    sizes[step] = least
+    least = Point { x: min(least.x, pieces.all[at].size.x), y: min(least.y, pieces.all[at].size.y) }
+  }
+
+  sizes
+}
+
+// `order` has to name each piece once.
+pub fn pack(pieces: Pieces, order: [Size]) -> Packing {
+  var space = FreeSpace(pieces.fabric.width), length = 0
+  var corners = List.filled(pieces.all.size, Point { x: 0, y: 0 })
+  var origins: List<Point?> = List.filled(pieces.groups.size, none)
+  smallest = smallest_after(order, pieces)
+  for step, at in order {
+    piece = pieces.all[at]
+    corner = earliest_corner(space, piece, origins[piece.group], pieces)
+    origins[piece.group] = corner.minus(piece.phase)
+    corners[at] = corner
+    length = max(length, corner.y + piece.size.y)
+    space.cut_out(Rect.at(corner, piece.size), smallest[step])
+  }
+
+  Packing { corners, length }
+}
+
+test "a half-drop piece moves over a column if that starts it sooner" {
+  repeat = Repeat { across: 10, along: 8, kind: :half_drop }
+  size = Point { x: 5, y: 5 }
+  target = Point { x: 2, y: 7 }
+  expect matched_corner(Rect { left: 0, top: 0, right: 17, bottom: 99 }, size, target, repeat)
+    == Point { x: 12, y: 3 }
+  expect matched_corner(Rect { left: 0, top: 0, right: 16, bottom: 99 }, size, target, repeat)
+    == target
+  expect matched_corner(Rect { left: 0, top: 0, right: 16, bottom: 11 }, size, target, repeat)
+    is none
+}

@@ -1,0 +1,118 @@
+import random
+import ./conflicts { Conflict, NoLayout }
+import ./geometry { Point, Side }
+import ./jobs { Allowances, Fabric, Mark, Nap, Panel, Seam }
+import ./pattern { Repeat }
+
+fn tiny_panel(edit rng: random.Rng, name: Str) -> Panel {
+  allowances = Allowances {
+    top: rng.below(2),
+    right: rng.below(2),
+    bottom: rng.below(2),
+    left: rng.below(2),
+  }
+
+  Panel {
+    name,
+    width: rng.between(2, 4),
+    height: rng.between(2, 4),
+    nap: Nap.all[rng.below(4)],
+    allowances,
+  }
+}
+
+// Returns a mark on the edge that faces this way on the fabric.
+fn tiny_mark(edit rng: random.Rng, panels: [Panel], facing: Side) -> Mark {
+  panel = rng.below(panels.size)
+  edge =
+    Side.all.first_where(side => panels[panel].nap.turn.side(side) == facing) else panic("one does")
+  Mark { panel, edge, distance: rng.between(0, panels[panel].edge_length(edge)) }
+}
+
+// The sizes are a few ticks, so that every position can be tried, and loops often close by chance.
+fn tiny_job(seed: Int) -> Job {
+  var rng = random.new(seed)
+  kind: pattern.Kind = if rng.chance(0.5) { :straight } else { :half_drop }
+  repeat = Repeat { across: rng.between(1, 5), along: 2 * rng.between(1, 2), kind }
+  var panels = List<Panel>(), seams = List<Seam>()
+  for at in 0..rng.between(1, 4) { panels.push(tiny_panel(edit rng, "p{at}")) }
+  for line in 0..rng.below(panels.size + 1) {
+    side = Side.all[rng.below(4)]
+    other = if rng.chance(0.95) { geometry.opposite(side) } else { Side.all[rng.below(4)] }
+    first = tiny_mark(edit rng, panels, side)
+    seams.push(Seam { first, second: tiny_mark(edit rng, panels, other), line, text: "" })
+  }
+
+  Job { fabric: Fabric { width: rng.between(5, 7), repeat }, panels, seams }
+}
+
+// Gives each panel its own band of the roll, and tries it everywhere in one repeat of that band.
+fn can_finish(job: Job, cuts: [Cut]) -> Bool {
+  panel = job.panels.get(cuts.size) else return true
+  seams = job.seams.filter(seam => max(seam.first.panel, seam.second.panel) <= cuts.size)
+  so_far = Job { fabric: job.fabric, panels: job.panels[..cuts.size + 1], seams }
+  for x in 0..job.fabric.width {
+    for y in 0..job.fabric.repeat.along {
+      area = Rect.at(Point { x, y: 100 * cuts.size + y }, panel.cut_size())
+      layout = Layout { cuts: cuts + [Cut { area, turn: panel.nap.turn }], length: 1000 }
+      if is_sound(so_far, layout) and can_finish(job, layout.cuts) { return true }
+    }
+  }
+
+  false
+}
+
+fn can_be_cut(job: Job) -> Bool { can_finish(job, []) }
+
+fn with_only(job: Job, seams: [Size]) -> Job {
+  Job { ..job, seams: seams.map(at => job.seams[at]) }
+}
+
+// The seams that are named have to be impossible by themselves. A loop has to need all of its own.
+fn check_conflict(job: Job, conflict: Conflict) {
+  wide = Job { ..job, fabric: Fabric { ..job.fabric, width: 6 + 2 * job.fabric.repeat.across } }
+  match conflict {
+    :turned(seam) => expect not can_be_cut(with_only(job, [seam]))
+    :open_loop(seams, _) => {
+      expect not can_be_cut(with_only(job, seams))
+      for spared in seams {
+        expect can_be_cut(with_only(wide, seams.filter(at => at != spared)))
+      }
+    }
+    :too_wide(panel) => expect not can_be_cut(Job { ..job, panels: [job.panels[panel]], seams: [] })
+    :crowded(seams, _) => {
+      expect not can_be_cut(with_only(job, seams))
+      expect can_be_cut(wide)
+    }
+  }
+}
+
+// Returns what came of the job, so that a test can see that every kind of answer was tried.
+fn check_against_every_position(job: Job) -> Text {
+  layout = plan(job) catch refusal {
+    for conflict in refusal.conflicts { check_conflict(job, conflict) }
+    return match refusal.conflicts[0] {
+      :turned(_) => "turned"
+      :open_loop(_, _) => "open loop"
+      :too_wide(_) => "too wide"
+      :crowded(_, _) => "crowded"
+    }
+  }
+
+  expect is_sound(job, layout)
+  expect layout.cuts.map(cut => cut.area.bottom).max() == layout.length
+  "cut"
+}
+
+test "a job is cut, or else no position at all suits the seams that are named" (seed: Int) {
+  _ = check_against_every_position(tiny_job(seed))
+}
+
+test "the tiny jobs reach every kind of answer" {
+  var answers = Map<Text, Int>()
+  for seed in 0..1000 {
+    answers.increment(check_against_every_position(tiny_job(seed)))
+  }
+
+  expect answers.size == 5 and answers.all((_, count) => count >= 5)
+}
