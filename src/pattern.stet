@@ -69,19 +69,6 @@ proof fn phase_is_a_shift_away(repeat: Repeat, point: Point) {
   }
 }
 
-proof fn shift_has_no_phase(repeat: Repeat, shift: Point, steps: Steps) {
-  require is_shift(repeat, shift.x, shift.y, steps)
-  claim repeat.phase(shift) == Point { x: 0, y: 0 }
-
-  prove shift.x.floor_div(repeat.across) == steps.columns
-
-  level_rows = steps.rows + if repeat.kind is :half_drop { steps.columns.floor_div(2) } else { 0 }
-  prove shift.y - steps.columns.floor_mod(2) * repeat.drop() == level_rows * repeat.along by {
-    cases repeat.kind
-    cases steps.columns.floor_mod(2) == 0
-  }
-}
-
 test "a straight repeat is level in every column" {
   repeat = Repeat { across: 10, along: 8, kind: :straight }
   expect repeat.phase(Point { x: each(-7, 3, 13, 23), y: each(-7, 1, 9) }) == Point { x: 3, y: 1 }

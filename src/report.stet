@@ -1,0 +1,83 @@
+// The words that the upholsterer reads: a cutting list, or why there isn't one.
+import unicode
+import ./conflicts { Conflict }
+import ./geometry { Turn }
+import ./jobs { Job }
+import ./layouts { Layout }
+import ./lengths { show }
+
+// Where a panel's own top edge points, with the start of the roll at the top.
+table top_faces(turn: Turn) -> Str {
+  :upright        => "up"
+  :quarter        => "right"
+  :half           => "down"
+  :three_quarters => "left"
+}
+
+pub fn summary(job: Job, layout: Layout) -> Text {
+  var area = 0.0
+  for cut in layout.cuts { area += F64(cut.area.width()) * F64(cut.area.height()) }
+  percent = 100.0 * area / (F64(job.fabric.width) * F64(layout.length))
+  "Length {show(layout.length)}, width {show(job.fabric.width)}, {percent.to_fixed(1)}% used"
+}
+
+// Lists the cuts in the order that they come off the roll.
+pub fn cutting_list(job: Job, layout: Layout) -> Text {
+  var rows: List<List<Text>> = [["panel", "across", "along", "width", "length", "top faces"]]
+  order = List
+    .filled_by(layout.cuts.size, at => at)
+    .sorted_by(at => (layout.cuts[at].area.top, layout.cuts[at].area.left))
+  for at in order {
+    area = layout.cuts[at].area
+    rows.push([
+      job.panels[at].name,
+      show(area.left),
+      show(area.top),
+      show(area.width()),
+      show(area.height()),
+      top_faces(layout.cuts[at].turn),
+    ])
+  }
+
+  """
+    {summary(job, layout)}
+
+    Lay the fabric face up, with its nap running down. Measure from its top left corner
+    to the top left corner of each cut. The sizes include the seam allowances.
+
+    {unicode.format_table(rows, [:left, :right, :right, :right, :right, :left])}
+    """
+}
+
+fn seam_lines(job: Job, seams: [Size]) -> Text {
+  seams.map(at => "\n  line {job.seams[at].line}: seam {job.seams[at].text}").join("")
+}
+
+pub fn explain(job: Job, conflict: Conflict) -> Text {
+  width = show(job.fabric.width)
+  match conflict {
+    :turned(seam) =>
+      "The nap changes direction at this seam, so the pattern can't carry on over it:"
+        + seam_lines(job, [seam])
+    :open_loop(seams, miss) => {
+      subject = if seams.size == 1 {
+        "This seam contradicts itself"
+      } else {
+        "These seams contradict each other"
+      }
+
+      "{subject}, and the pattern misses by {show(miss.x)} across and {show(miss.y)} along:"
+        + seam_lines(job, seams)
+    }
+    :too_wide(at) => {
+      panel = job.panels[at]
+      needed = show(panel.cut_size().x)
+      "With its nap running {panel.nap.name}, {panel.name} is cut {needed} wide, but the fabric is {width} wide."
+    }
+    :crowded(seams, panels) => {
+      names = panels.map(at => job.panels[at].name).join(", ")
+      "Matching these seams pushes one of {names} off fabric that's {width} wide:"
+        + seam_lines(job, seams)
+    }
+  }
+}
