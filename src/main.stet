@@ -6,6 +6,11 @@ import ./job_file
 import ./planner
 import ./report
 
+type Effort = Int where 0 <= it <= 1_000_000
+
+// This takes about a tenth of a second.
+const work_per_effort = 20_000_000
+
 const no_layout_code: u8 = 1
 const bad_input_code: u8 = 2
 const lost_output_code: u8 = 3
@@ -17,7 +22,10 @@ const lost_output_code: u8 = 3
 //   panel back width=60 height=70 nap=down allowance=1.5 allowance.bottom=5
 //   panel seat width=60 height=55 nap=down allowance=2
 //   seam back.bottom seat.top
-data Options { file: cli.FileOrDash? }
+data Options {
+  file: cli.FileOrDash?,
+  effort: Effort = 10,  // how long to search, or 0 for a quick layout
+}
 
 Options is cli.Cli { file as "FILE" }
 
@@ -37,7 +45,7 @@ fn main() -> u8 {
     return complain(bad_input_code, "{place}{mistake.message}")
   }
 
-  layout = planner.plan(job) catch refusal {
+  layout = planner.plan(job, options.effort * work_per_effort) catch refusal {
     io.print_error("cutplan: this job has no layout.")
     for conflict in refusal.conflicts { io.print_error(report.explain(job, conflict)) }
     return no_layout_code

@@ -4,8 +4,16 @@ import ./geometry { Point, Rect }
 import ./pattern { Repeat }
 import ./pieces { Piece, Pieces }
 
-// `corners` has the top left corner of each piece, in the job's order.
-pub data Packing { corners: List<Point>, length: Int }
+// The choices that decide a packing. `order` names each piece once. A group whose origin is none
+// takes it from wherever its first piece fits, and any other origin has to fit the fabric's width.
+pub data Recipe { order: List<Size>, origins: List<Point?> }
+
+// `corners` has the top left corner of each piece, in the job's order. `work` is roughly how many
+// free rectangles were looked at, which stands in for time and is the same on every machine.
+pub data Packing { corners: List<Point>, length: Int, work: Int }
+
+// Placing a piece takes about as long as looking at this many free rectangles.
+const work_per_piece = 20
 
 fn is_earlier(a: Point, b: Point) -> Bool { a.y < b.y or (a.y == b.y and a.x < b.x) }
 
@@ -61,22 +69,25 @@ fn smallest_after(order: [Size], pieces: Pieces) -> List<Point> {
   sizes
 }
 
-// `order` has to name each piece once.
-pub fn pack(pieces: Pieces, order: [Size]) -> Packing {
-  var space = FreeSpace(pieces.fabric.width), length = 0
+pub fn pack(pieces: Pieces, recipe: Recipe) -> Packing {
+  var space = FreeSpace(pieces.fabric.width), origins = copy recipe.origins
   var corners = List.filled(pieces.all.size, Point { x: 0, y: 0 })
-  var origins: List<Point?> = List.filled(pieces.groups.size, none)
-  smallest = smallest_after(order, pieces)
-  for step, at in order {
+  var start = Int.max_value(), end = 0, work = 0
+  smallest = smallest_after(recipe.order, pieces)
+  for step, at in recipe.order {
     piece = pieces.all[at]
     corner = earliest_corner(space, piece, origins[piece.group], pieces)
     origins[piece.group] = corner.minus(piece.phase)
     corners[at] = corner
-    length = max(length, corner.y + piece.size.y)
+    start = min(start, corner.y)
+    end = max(end, corner.y + piece.size.y)
+    work += work_per_piece + space.rects.size
     space.cut_out(Rect.at(corner, piece.size), smallest[step])
   }
 
-  Packing { corners, length }
+  // Fixed origins can leave the start of the roll bare. Moving everything keeps every match.
+  for edit corner in corners { corner.y -= start }
+  Packing { corners, length: end - start, work }
 }
 
 test "a half-drop piece moves over a column if that starts it sooner" {

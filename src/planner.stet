@@ -1,16 +1,15 @@
 import ./geometry { Rect }
 import ./jobs { Job }
 import ./layouts { Cut, Layout, follows_rules, is_sound }
-import ./packing
 import ./pieces { Pieces }
+import ./search
 
-// Fails with NoLayout if there's no way to cut the job.
-pub fn plan(job: Job) -> Layout {
+// Fails with NoLayout if there's no way to cut the job. `work` limits the search for a short one.
+pub fn plan(job: Job, work: Int) -> Layout {
   claim if succeeds { follows_rules(job, result) }
 
   to_pack = Pieces(job)
-  order = List.filled_by(job.panels.size, at => Size(at)).sorted_by(at => -to_pack.all[at].size.y)
-  packed = packing.pack(to_pack, order)
+  packed = search.shortest(to_pack, work)
   cuts = List.filled_by(job.panels.size, at => Cut {
     area: Rect.at(packed.corners[at], to_pack.all[at].size),
     turn: job.panels[at].nap.turn,

@@ -89,7 +89,7 @@ fn check_conflict(job: Job, conflict: Conflict) {
 
 // Returns what came of the job, so that a test can see that every kind of answer was tried.
 fn check_against_every_position(job: Job) -> Text {
-  layout = plan(job) catch refusal {
+  layout = plan(job, 50_000) catch refusal {
     for conflict in refusal.conflicts { check_conflict(job, conflict) }
     return match refusal.conflicts[0] {
       :turned(_) => "turned"
