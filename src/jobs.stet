@@ -1,5 +1,5 @@
 // What the upholsterer asks for: a fabric, panels and the seams that join them.
-import ./geometry { Point, Side, Turn }
+import ./geometry { Point, Rect, Side, Turn }
 import ./lengths { Extent, Length }
 import ./pattern { Repeat }
 
@@ -58,4 +58,12 @@ pub fn Panel.mark_in_cut(self, mark: Mark) -> Point {
 
   upright = finished.plus(Point { x: @allowances.left, y: @allowances.top })
   @nap.turn.point(upright, @upright_cut_size())
+}
+
+// The four stitching lines, measured in the same way.
+pub fn Panel.stitching_in_cut(self) -> Rect {
+  start = Point { x: @allowances.left, y: @allowances.top }
+  a = @nap.turn.point(start, @upright_cut_size())
+  b = @nap.turn.point(start.plus(Point { x: @width, y: @height }), @upright_cut_size())
+  Rect { left: min(a.x, b.x), top: min(a.y, b.y), right: max(a.x, b.x), bottom: max(a.y, b.y) }
 }

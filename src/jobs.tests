@@ -15,3 +15,8 @@ test "a mark lies inside the cut edge, and turns with the panel" {
   expect seat(:up).mark_in_cut(mark) == Point { x: 2, y: 33 }
   expect seat(:left).mark_in_cut(mark) == Point { x: 11, y: 2 }
 }
+
+test "the allowances turn with the panel" {
+  expect seat(:down).stitching_in_cut() == Rect { left: 4, top: 1, right: 64, bottom: 41 }
+  expect seat(:right).stitching_in_cut() == Rect { left: 3, top: 4, right: 43, bottom: 64 }
+}

@@ -2,6 +2,7 @@
 import cli
 import io
 import system
+import ./diagram
 import ./job_file
 import ./planner
 import ./report
@@ -25,6 +26,7 @@ const lost_output_code: u8 = 3
 data Options {
   file: cli.FileOrDash?,
   effort: Effort = 10,  // how long to search, or 0 for a quick layout
+  svg: Bool,            // print a picture of the layout in place of the list
 }
 
 Options is cli.Cli { file as "FILE" }
@@ -51,7 +53,8 @@ fn main() -> u8 {
     return no_layout_code
   }
 
-  io.write_stdout(report.cutting_list(job, layout)) catch e {
+  output = if options.svg { diagram.svg(job, layout) } else { report.cutting_list(job, layout) }
+  io.write_stdout(output) catch e {
     return complain(lost_output_code, "the output is incomplete: {e}")
   }
 

@@ -93,3 +93,16 @@ test "output that's lost exits with 3" with scenarios {
     expect process.wait_for_exit(1m) == 3
   })
 }
+
+test "draws the cuts and the stitching lines to scale, with the names escaped" with scenarios {
+  job = """
+    fabric width=80 across=1 along=1 repeat=straight
+    panel <a&b> width=20 height=10 nap=right allowance=1 allowance.top=3
+    """
+  with_tool(() => {
+    picture = run_command("--svg", input: job).stdout
+    expect picture.contains(`<rect x="0.0" y="0.0" width="140.0" height="220.0"/>`)
+    expect picture.contains(`<rect x="10.0" y="10.0" width="100.0" height="200.0"/>`)
+    expect picture.contains("rotate(90)") and picture.contains("&lt;a&amp;b&gt;")
+  })
+}

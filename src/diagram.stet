@@ -1,0 +1,62 @@
+// Draws a layout as SVG. Each name is written the way up that its panel will be on the furniture.
+import markup
+import ./geometry { Point, Rect, Turn }
+import ./jobs { Job, Panel }
+import ./layouts { Cut, Layout }
+import ./report
+
+const fabric_pixels = 800.0
+
+table degrees(turn: Turn) -> Int {
+  :upright        => 0
+  :quarter        => 90
+  :half           => 180
+  :three_quarters => 270
+}
+
+fn pixels(ticks: Int, scale: F64) -> Text { (F64(ticks) * scale).to_fixed(1) }
+
+fn outline(area: Rect, scale: F64) -> Html {
+  (x, y) = (pixels(area.left, scale), pixels(area.top, scale))
+  (width, height) = (pixels(area.width(), scale), pixels(area.height(), scale))
+  """
+    <rect x="{x}" y="{y}" width="{width}" height="{height}"/>
+    """
+}
+
+fn piece(panel: Panel, cut: Cut, scale: F64) -> Html {
+  inside = panel.stitching_in_cut()
+  size = Point { x: inside.width(), y: inside.height() }
+  stitching = Rect.at(cut.area.corner().plus(inside.corner()), size)
+  middle =
+    "{pixels(stitching.left + size.x / 2, scale)} {pixels(stitching.top + size.y / 2, scale)}"
+
+  // A letter is a little over half as wide as it's tall.
+  fitting = min(1.6 * F64(panel.width) / F64(panel.name.char_count()), 0.8 * F64(panel.height))
+  font_size = min(fitting * scale, 20.0).to_fixed(1)
+  """
+    <g fill="#fdf6e3" stroke="#222">{outline(cut.area, scale)}</g>
+    <g fill="none" stroke="#b03a2e" stroke-dasharray="5 4">{outline(stitching, scale)}</g>
+    <text dy="0.35em" font-size="{font_size}" transform="translate({middle}) rotate({degrees(cut.turn)})">{panel.name}</text>
+
+    """
+}
+
+pub fn svg(job: Job, layout: Layout) -> Text {
+  scale = fabric_pixels / F64(job.fabric.width)
+  fabric = Rect { left: 0, top: 0, right: job.fabric.width, bottom: layout.length }
+  pieces = List.filled_by(layout.cuts.size, at => piece(job.panels[at], layout.cuts[at], scale))
+  width = (fabric_pixels + 40.0).to_fixed(0)
+  height = (F64(layout.length) * scale + 70.0).to_fixed(0)
+  picture: Html = """
+    <svg xmlns="http://www.w3.org/2000/svg" width="{width}" height="{height}" viewBox="0 0 {width} {height}" font-family="sans-serif">
+    <rect width="100%" height="100%" fill="white"/>
+    <text x="20" y="32" font-size="18">{report.summary(job, layout)}. The nap runs down the page.</text>
+    <g transform="translate(20 50)" text-anchor="middle">
+    <g fill="#c9c4b8">{outline(fabric, scale)}</g>
+    {pieces}</g>
+    </svg>
+
+    """
+  picture.text()
+}
