@@ -51,8 +51,8 @@ spec fn are_apart(a: Rect, b: Rect) -> Bool {
 spec fn stitch(panel: Panel, cut: Cut, mark: Mark, step: Int) -> (Int, Int) {
   (right, down) = match mark.edge {
     :top => (mark.distance + step, 0)
-    :right => (panel.width + 0, mark.distance + step)
-    :bottom => (mark.distance - step, panel.height + 0)
+    :right => (panel.width, mark.distance + step)
+    :bottom => (mark.distance - step, panel.height)
     :left => (0, mark.distance - step)
   }
 

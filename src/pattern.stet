@@ -63,10 +63,7 @@ proof fn phase_is_a_shift_away(repeat: Repeat, point: Point) {
   columns = point.x.floor_div(repeat.across)
   level_rows = (point.y - columns.floor_mod(2) * repeat.drop()).floor_div(repeat.along)
   rows = level_rows - if repeat.kind is :half_drop { columns.floor_div(2) } else { 0 }
-  prove is_shift(repeat, point.x - phase.x, point.y - phase.y, Steps { columns, rows }) by {
-    cases repeat.kind
-    cases columns.floor_mod(2) == 0
-  }
+  prove is_shift(repeat, point.x - phase.x, point.y - phase.y, Steps { columns, rows })
 }
 
 test "a straight repeat is level in every column" {
