@@ -15,3 +15,15 @@
 4. No panel overlaps another or hangs off the fabric, and the length to buy covers them all.
 5. If my matches contradict each other, I'm told which seams are involved, and get no layout.
 6. A job that can be cut is never refused.
+
+## Other rules
+- A match is exact. A loop of seams that misses by 0.0001 is a contradiction, since the spec gives no
+  tolerance.
+- Only the panels' places in the pattern relative to each other are chosen. No motif is centered, so
+  the layout can start anywhere in the repeat.
+- Cuts may touch, with no gap for the blade.
+- Every panel has to state its nap and its allowances, since a guess could spoil the fabric.
+- A panel's name is one word, with no `=`, `@`, `#` or control character.
+- An edge may be in several seams, and a panel may be sewn to itself.
+- All of the contradictions between seams are reported together. Problems with the fabric's width are
+  reported once there are none of those.
