@@ -1,102 +1,12 @@
 #!/usr/bin/env python3
-"""Measures the cutting lists that $PROGRAM prints against the spec, with none of its code.
-
-Each job is made from a hidden layout, so it's known to have one. A point is an (x, y) of Fractions.
-"""
+"""Measures the cutting lists that $PROGRAM prints against the spec, with none of its code."""
 import os
-import random
+import re
 import subprocess
+from collections import Counter
 from fractions import Fraction
 
-DIRECTIONS = {"up": (0, -1), "right": (1, 0), "down": (0, 1), "left": (-1, 0)}
-EDGES = {"top": (0, -1), "right": (1, 0), "bottom": (0, 1), "left": (-1, 0)}
-
-
-def turned(top_faces, step):
-    """A step on a panel, as a step on the fabric."""
-    up_x, up_y = DIRECTIONS[top_faces]
-    return (-up_y * step[0] - up_x * step[1], up_x * step[0] - up_y * step[1])
-
-
-class Panel:
-    def __init__(self, name, rng):
-        self.name = name
-        self.width, self.height = (Fraction(rng.randint(80, 900), 16) for _ in range(2))
-        self.allowance = {edge: Fraction(rng.randint(0, 40), 16) for edge in EDGES}
-        self.nap = rng.choice(list(DIRECTIONS))
-        self.top_faces = next(way for way in DIRECTIONS if turned(way, DIRECTIONS[self.nap]) == (0, 1))
-        self.whole = (
-            self.width + self.allowance["left"] + self.allowance["right"],
-            self.height + self.allowance["top"] + self.allowance["bottom"],
-        )
-        self.size = tuple(map(abs, turned(self.top_faces, self.whole)))
-
-    def line(self):
-        allowances = " ".join(f"allowance.{edge}={float(a)}" for edge, a in self.allowance.items())
-        size = f"width={float(self.width)} height={float(self.height)}"
-        return f"panel {self.name} {size} nap={self.nap} {allowances}"
-
-    def edge_facing(self, way):
-        return next(edge for edge in EDGES if turned(self.top_faces, EDGES[edge]) == way)
-
-    def edge_length(self, edge):
-        return self.width if edge in ("top", "bottom") else self.height
-
-    def stitch(self, corner, edge, distance):
-        """Where a mark is on the fabric, found by turning it about the middle of the cut."""
-        x, y = {
-            "top": (distance, 0),
-            "bottom": (distance, self.height),
-            "left": (0, distance),
-            "right": (self.width, distance),
-        }[edge]
-        x += self.allowance["left"] - self.whole[0] / 2
-        y += self.allowance["top"] - self.whole[1] / 2
-        x, y = turned(self.top_faces, (x, y))
-        return (corner[0] + self.size[0] / 2 + x, corner[1] + self.size[1] / 2 + y)
-
-
-class Job:
-    def __init__(self, seed, count):
-        rng = random.Random(seed)
-        self.across, self.along = (Fraction(rng.randint(1, 1000), 16) for _ in range(2))
-        self.kind = rng.choice(["straight", "half-drop"])
-        self.panels = [Panel(f"p{i}", rng) for i in range(count)]
-        self.seams = []
-        hidden_x = [Fraction(0)]
-        for at, panel in list(enumerate(self.panels))[1:]:
-            x = Fraction(0)
-            if rng.random() < 0.8:
-                other = rng.randrange(max(0, at - 5), at)
-                way = rng.choice(list(DIRECTIONS.values()))
-                first = self.mark(self.panels[other], way, rng)
-                second = self.mark(panel, (-way[0], -way[1]), rng)
-                self.seams.append(rng.sample([first, second], 2))
-                x = first[0].stitch((hidden_x[other], 0), *first[1:])[0]
-                x -= panel.stitch((0, 0), *second[1:])[0]
-            hidden_x.append(x % self.across)
-
-        # The fabric is often only just wide enough for the hidden layout.
-        self.width = max(x + panel.size[0] for x, panel in zip(hidden_x, self.panels))
-        self.width += rng.choice([0, 60])
-
-    @staticmethod
-    def mark(panel, way, rng):
-        edge = panel.edge_facing(way)
-        return (panel, edge, Fraction(rng.randint(0, int(panel.edge_length(edge) * 16)), 16))
-
-    def text(self):
-        repeat = f"across={float(self.across)} along={float(self.along)} repeat={self.kind}"
-        lines = [f"fabric width={float(self.width)} {repeat}"]
-        lines += [panel.line() for panel in self.panels]
-        for seam in self.seams:
-            lines.append("seam " + " ".join(f"{p.name}.{edge}@{float(d)}" for p, edge, d in seam))
-        return "\n".join(lines)
-
-    def same_pattern(self, a, b):
-        columns = (a[0] - b[0]) / self.across
-        rows = (a[1] - b[1]) / self.along - (columns / 2 if self.kind == "half-drop" else 0)
-        return columns.denominator == 1 and rows.denominator == 1
+from drawn_jobs import LAST_PLACE, Job, can_write
 
 
 def run(text, effort):
@@ -127,8 +37,31 @@ def measure(job, effort):
         crossing.append((x, x + width, y + length))
 
     for seam in job.seams:
-        a, b = (panel.stitch(cuts[panel.name][:2], edge, d) for panel, edge, d in seam)
-        assert job.same_pattern(a, b), seam
+        a, b = (mark.on_fabric(cuts[mark.panel.name][:2]) for mark in seam.marks)
+        assert job.same_pattern(a, b), seam.line()
+
+
+def broken_loop_is_named(job, seam):
+    """Moves a mark by the least that can be written. Every loop through it then fails to close."""
+    mark = seam.marks[0]
+    seam.marks[0] = mark._replace(distance=mark.distance + LAST_PLACE)
+    result = run(job.text(), 1)
+    assert (result.returncode, result.stdout) == (1, ""), seam.line()
+
+    miss = r"(?:0 across and 0\.0001|0\.0001 across and 0) along"
+    heading = f"These seams contradict each other, and the pattern misses by {miss}:\n"
+    opening, *conflicts = re.split(heading, result.stderr)
+    assert opening == "cutplan: this job has no layout.\n" and conflicts, result.stderr
+    for conflict in conflicts:
+        named = []
+        for line in conflict.splitlines():
+            number, text = re.fullmatch(r"  line (\d+): (.*)", line).groups()
+            named.append(job.statements[int(number) - 1])
+            assert named[-1].line() == text, line
+        ends = Counter(end.panel for each in named for end in each.marks)
+        assert seam in named and set(ends.values()) == {2}, conflict
+
+    seam.marks[0] = mark
 
 
 def long_loop_is_named(count):
@@ -140,8 +73,24 @@ def long_loop_is_named(count):
     assert result.stderr.count(": seam ") == count
 
 
-for seed in range(60):
+def has_every_kind_of_line(jobs):
+    for kind in ("straight", "half-drop"):
+        seams = [seam for job in jobs if job.kind == kind for seam in job.seams]
+        middles = [mark for seam in seams for mark in seam.marks if mark.distance is None]
+        assert sum(seam.closes_loop for seam in seams) >= 10
+        assert sum(not can_write(mark.panel.edge_length(mark.edge) / 2) for mark in middles) >= 10
+
+    allowances = {(len(panel.own), panel.general is None) for job in jobs for panel in job.panels}
+    assert allowances == {(0, False), (1, False), (2, False), (3, False), (4, False), (4, True)}
+
+
+jobs = [Job(seed, 1 + seed % 15) for seed in range(60)]
+has_every_kind_of_line(jobs)
+for seed, job in enumerate(jobs):
     print("seed", seed)
-    measure(Job(seed, 1 + seed % 15), effort=1)
+    measure(job, effort=1)
+    for seam in job.seams:
+        if seam.closes_loop:
+            broken_loop_is_named(job, seam)
 measure(Job(0, 10_000), effort=1)
 long_loop_is_named(10_000)
