@@ -1,26 +1,17 @@
 #!/usr/bin/env python3
 """Measures the cutting lists that $PROGRAM prints against the spec, with none of its code."""
-import os
 import re
-import subprocess
 from collections import Counter
 from fractions import Fraction
 
+from command import cutting_list, run
 from drawn_jobs import LAST_PLACE, Job, can_write
 
 
-def run(text, effort):
-    command = [os.environ["PROGRAM"], "--effort", str(effort)]
-    return subprocess.run(command, input=text, capture_output=True, text=True)
-
-
 def measure(job, effort):
-    result = run(job.text(), effort)
-    assert result.returncode == 0, result.stderr
-    lines = result.stdout.splitlines()
-    rows = [line.split() for line in lines[6:]]
-    cuts = {row[0]: (*map(Fraction, row[1:5]), row[5]) for row in rows}
-    assert len(rows) == len(job.panels)
+    printed = cutting_list(job.text(), f"--effort={effort}")
+    cuts = printed.cuts
+    assert len(cuts) == len(job.panels)
 
     for panel in job.panels:
         x, y, width, length, top_faces = cuts[panel.name]
@@ -28,7 +19,13 @@ def measure(job, effort):
         assert 0 <= x and x + width <= job.width and 0 <= y, panel.name
 
     end = max(y + length for _, y, _, length, _ in cuts.values())
-    assert Fraction(lines[0].split()[1].rstrip(",")) == end
+    assert (printed.length, printed.width) == (end, job.width)
+    area = sum(cut.width * cut.length for cut in cuts.values())
+    assert abs(printed.percent - 100 * area / (job.width * end)) <= Fraction(1, 20)
+
+    # The list is in the order that the cuts come off the roll, and none of that is left bare first.
+    starts = [(cut.y, cut.x) for cut in cuts.values()]
+    assert starts == sorted(starts) and starts[0][0] == 0
 
     crossing = []
     for x, y, width, length, _ in sorted(cuts.values(), key=lambda cut: cut[1]):
@@ -45,7 +42,7 @@ def broken_loop_is_named(job, seam):
     """Moves a mark by the least that can be written. Every loop through it then fails to close."""
     mark = seam.marks[0]
     seam.marks[0] = mark._replace(distance=mark.distance + LAST_PLACE)
-    result = run(job.text(), 1)
+    result = run(job.text())
     assert (result.returncode, result.stdout) == (1, ""), seam.line()
 
     miss = r"(?:0 across and 0\.0001|0\.0001 across and 0) along"
@@ -68,7 +65,7 @@ def long_loop_is_named(count):
     lines = ["fabric width=137 across=7 along=9 repeat=straight"]
     lines += [f"panel p{i} width=10 height=10 nap=down allowance=1" for i in range(count)]
     lines += [f"seam p{i}.right p{(i + 1) % count}.left" for i in range(count)]
-    result = run("\n".join(lines), 1)
+    result = run("\n".join(lines))
     assert (result.returncode, result.stdout) == (1, "")
     assert result.stderr.count(": seam ") == count
 
