@@ -24,6 +24,11 @@ fn outline(area: Rect, scale: F64) -> Html {
     """
 }
 
+// XML has no way to write these two characters, and a viewer refuses a picture that holds one.
+fn label(name: Str) -> Text {
+  name.replace("\u{fffe}", "\u{fffd}").replace("\u{ffff}", "\u{fffd}")
+}
+
 fn piece(panel: Panel, cut: Cut, scale: F64) -> Html {
   inside = panel.stitching_in_cut()
   size = Point { x: inside.width(), y: inside.height() }
@@ -37,7 +42,7 @@ fn piece(panel: Panel, cut: Cut, scale: F64) -> Html {
   """
     <g fill="#fdf6e3" stroke="#222">{outline(cut.area, scale)}</g>
     <g fill="none" stroke="#b03a2e" stroke-dasharray="5 4">{outline(stitching, scale)}</g>
-    <text dy="0.35em" font-size="{font_size}" transform="translate({middle}) rotate({degrees(cut.turn)})">{panel.name}</text>
+    <text dy="0.35em" font-size="{font_size}" transform="translate({middle}) rotate({degrees(cut.turn)})">{label(panel.name)}</text>
 
     """
 }

@@ -106,3 +106,10 @@ test "draws the cuts and the stitching lines to scale, with the names escaped" w
     expect picture.contains("rotate(90)") and picture.contains("&lt;a&amp;b&gt;")
   })
 }
+
+test "a name that XML can't hold doesn't spoil the picture" with scenarios {
+  job = "{pair}\npanel c\u{fffe}\u{ffff} width=5 height=5 nap=up allowance=0"
+  with_tool(() => {
+    expect run_command("--svg", input: job).stdout.contains(">c\u{fffd}\u{fffd}</text>")
+  })
+}
