@@ -68,11 +68,25 @@ fn read_fabric(words: [Str]) -> Fabric {
 }
 
 fn read_allowance(edit settings: Settings, edge: Side, general: Length?) -> Length {
+  // An edge's own allowance comes before the general one, and with neither there's no guess.
+  claim match (old settings).unread.get("allowance.{edge.name}") {
+    some(written) => if succeeds {
+      lengths.read(written) == result
+    } else {
+      lengths.read(written) is none
+    }
+    none => if succeeds { general == result } else { general is none }
+  }
+
   own = settings.optional_length("allowance.{edge.name}")
   own else general else fail BadLine { message: "allowance= is missing" }
 }
 
+spec fn has_exact_middles(panel: Panel) -> Bool { panel.width % 2 == 0 and panel.height % 2 == 0 }
+
 fn read_panel(words: [Str]) -> Panel {
+  claim if succeeds { has_exact_middles(result) }
+
   name = words.first() else fail BadLine { message: "a panel needs a name" }
   if name.has('=') or name.has('@') or name.char_list().any(c => c.is_unsafe_to_print()) {
     fail BadLine { message: "a panel's name comes first, and has no =, @ or control character" }
@@ -92,8 +106,23 @@ fn read_panel(words: [Str]) -> Panel {
   Panel { name, width, height, nap, allowances: Allowances { top, right, bottom, left } }
 }
 
+// A mark is on the edge that its word names, at the distance written or else exactly halfway.
+spec fn is_mark_for(word: Str, panels: [Panel], positions: Map<Text, Size>, mark: Mark) -> Bool {
+  (place, distance) = word.cut('@')
+  (name, edge_name) = place.cut_last('.')
+  panel = panels.get(mark.panel) else return false
+  whole = if mark.edge is :top | :bottom { panel.width } else { panel.height }
+  positions.get(name) == mark.panel and edge_name == mark.edge.name and match distance {
+    some(written) => lengths.read(written) == mark.distance and mark.distance <= whole
+    none => 2 * mark.distance == whole
+  }
+}
+
 // Reads PANEL.EDGE@DISTANCE. With no distance, the mark is at the middle of the edge.
 fn read_mark(word: Str, panels: [Panel], positions: Map<Text, Size>) -> Mark {
+  proved require every panel in panels { has_exact_middles(panel) }
+  claim if succeeds { is_mark_for(word, panels, positions, result) }
+
   (place, written_distance) = word.cut('@')
   (name, some(edge_name)) = place.cut_last('.')
     else fail BadLine { message: "expected PANEL.EDGE, not {word}" }
@@ -111,6 +140,13 @@ fn read_mark(word: Str, panels: [Panel], positions: Map<Text, Size>) -> Mark {
 }
 
 fn read_seam(line: Size, words: [Str], panels: [Panel], positions: Map<Text, Size>) -> Seam {
+  proved require every panel in panels { has_exact_middles(panel) }
+  claim if succeeds {
+    words.size == 2
+      and is_mark_for(words[0], panels, positions, result.first)
+      and is_mark_for(words[1], panels, positions, result.second)
+  }
+
   [first, second] = words
     else fail BadLine { message: "a seam joins two edges, as in a.right b.left" }
   if first.has('@') != second.has('@') {

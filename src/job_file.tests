@@ -31,6 +31,11 @@ test "a seam with no marks joins the middles, and lines can come in any order" {
   expect job.seams[0].text == "seat.top seat.left"
 }
 
+test "a middle is exact, though it takes one more decimal place than can be written" {
+  job = read("{fabric_line}\n{seat_line.replace("=60", "=60.0001")}\nseam seat.top seat.bottom")
+  expect job.seams[0].first.distance == 3_000_005
+}
+
 test "a mistake in a panel is explained" {
   expect complaint("panel") == "a panel needs a name"
   expect complaint(seat_line) == "two panels are named seat"
