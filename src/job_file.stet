@@ -14,9 +14,25 @@ data BadLine { message: Text }
 // The name=value words of a line. Each is removed as it's read, so any that are left are unknown.
 type Settings { unread: Map<Text, Text> }
 
+// Returns the value that these words give to a name.
+spec fn setting(words: [Str], name: Str) -> Str? {
+  word = words.last() else return none
+  if word.cut('=').0 == name { word.cut('=').1 } else { setting(words[..words.size - 1], name) }
+}
+
+spec fn gives_length(words: [Str], name: Str, length: Int) -> Bool {
+  setting(words, name) is some(written) and lengths.read(written) is some(given) and given == length
+}
+
 fn Settings.new(words: [Str]) -> Settings {
+  claim if succeeds {
+    every name: Text { result.unread.get(name) == setting(words, name) }
+  }
+
   var unread = Map<Text, Text>()
-  for word in words {
+  for at, word in words {
+    invariant every key: Text { unread.get(key) == setting(words[..at], key) }
+
     (name, some(value)) = word.cut('=')
       else fail BadLine { message: "expected name=value, not {word}" }
     if unread.has(name) { fail BadLine { message: "{name} is given twice" } }
@@ -52,7 +68,17 @@ fn read_length(what: Str, text: Str) -> Length {
   }
 }
 
+spec fn is_fabric_for(words: [Str], fabric: Fabric) -> Bool {
+  kind = if fabric.repeat.kind is :half_drop { "half-drop" } else { "straight" }
+  gives_length(words, "width", fabric.width)
+    and gives_length(words, "across", fabric.repeat.across)
+    and gives_length(words, "along", fabric.repeat.along)
+    and setting(words, "repeat") == kind
+}
+
 fn read_fabric(words: [Str]) -> Fabric {
+  claim if succeeds { is_fabric_for(words, result) }
+
   var settings = Settings(words)
   width = settings.extent("width")
   across = settings.extent("across")
@@ -82,10 +108,28 @@ fn read_allowance(edit settings: Settings, edge: Side, general: Length?) -> Leng
   own else general else fail BadLine { message: "allowance= is missing" }
 }
 
+// An edge's own allowance comes before the general one.
+spec fn gives_allowance(words: [Str], own_name: Str, length: Int) -> Bool {
+  gives_length(words, if setting(words, own_name) is none { "allowance" } else { own_name }, length)
+}
+
+spec fn is_panel_for(words: [Str], panel: Panel) -> Bool {
+  name = words.first() else return false
+  rest = words[1..]
+  panel.name == name
+    and gives_length(rest, "width", panel.width)
+    and gives_length(rest, "height", panel.height)
+    and setting(rest, "nap") == panel.nap.name
+    and gives_allowance(rest, "allowance.top", panel.allowances.top)
+    and gives_allowance(rest, "allowance.right", panel.allowances.right)
+    and gives_allowance(rest, "allowance.bottom", panel.allowances.bottom)
+    and gives_allowance(rest, "allowance.left", panel.allowances.left)
+}
+
 spec fn has_exact_middles(panel: Panel) -> Bool { panel.width % 2 == 0 and panel.height % 2 == 0 }
 
 fn read_panel(words: [Str]) -> Panel {
-  claim if succeeds { has_exact_middles(result) }
+  claim if succeeds { is_panel_for(words, result) and has_exact_middles(result) }
 
   name = words.first() else fail BadLine { message: "a panel needs a name" }
   if name.has('=') or name.has('@') or name.char_list().any(c => c.is_unsafe_to_print()) {
