@@ -16,6 +16,10 @@ type Settings { unread: Map<Text, Text> }
 
 // Returns the value that these words give to a name.
 spec fn setting(words: [Str], name: Str) -> Str? {
+  claim if result is some(value) {
+    any word in words { value.size <= word.size }
+  }
+
   word = words.last() else return none
   if word.cut('=').0 == name { word.cut('=').1 } else { setting(words[..words.size - 1], name) }
 }
@@ -69,6 +73,7 @@ fn read_length(what: Str, text: Str) -> Length {
 }
 
 spec fn is_fabric_for(words: [Str], fabric: Fabric) -> Bool {
+  opaque
   kind = if fabric.repeat.kind is :half_drop { "half-drop" } else { "straight" }
   gives_length(words, "width", fabric.width)
     and gives_length(words, "across", fabric.repeat.across)
@@ -114,6 +119,7 @@ spec fn gives_allowance(words: [Str], own_name: Str, length: Int) -> Bool {
 }
 
 spec fn is_panel_for(words: [Str], panel: Panel) -> Bool {
+  opaque
   name = words.first() else return false
   rest = words[1..]
   panel.name == name
@@ -150,13 +156,17 @@ fn read_panel(words: [Str]) -> Panel {
   Panel { name, width, height, nap, allowances: Allowances { top, right, bottom, left } }
 }
 
+spec fn is_index_of(panels: [Panel], positions: Map<Text, Size>) -> Bool {
+  every name, at in positions { at < panels.size and panels[at].name == name }
+}
+
 // A mark is on the edge that its word names, at the distance written or else exactly halfway.
-spec fn is_mark_for(word: Str, panels: [Panel], positions: Map<Text, Size>, mark: Mark) -> Bool {
+spec fn is_mark_for(word: Str, panels: [Panel], mark: Mark) -> Bool {
   (place, distance) = word.cut('@')
   (name, edge_name) = place.cut_last('.')
   panel = panels.get(mark.panel) else return false
   whole = if mark.edge is :top | :bottom { panel.width } else { panel.height }
-  positions.get(name) == mark.panel and edge_name == mark.edge.name and match distance {
+  panel.name == name and edge_name == mark.edge.name and match distance {
     some(written) => lengths.read(written) == mark.distance and mark.distance <= whole
     none => 2 * mark.distance == whole
   }
@@ -165,7 +175,8 @@ spec fn is_mark_for(word: Str, panels: [Panel], positions: Map<Text, Size>, mark
 // Reads PANEL.EDGE@DISTANCE. With no distance, the mark is at the middle of the edge.
 fn read_mark(word: Str, panels: [Panel], positions: Map<Text, Size>) -> Mark {
   proved require every panel in panels { has_exact_middles(panel) }
-  claim if succeeds { is_mark_for(word, panels, positions, result) }
+  proved require is_index_of(panels, positions)
+  claim if succeeds { is_mark_for(word, panels, result) }
 
   (place, written_distance) = word.cut('@')
   (name, some(edge_name)) = place.cut_last('.')
@@ -183,13 +194,17 @@ fn read_mark(word: Str, panels: [Panel], positions: Map<Text, Size>) -> Mark {
   Mark { panel, edge, distance }
 }
 
+spec fn is_seam_for(words: [Str], panels: [Panel], seam: Seam) -> Bool {
+  opaque
+  words.size == 2
+    and is_mark_for(words[0], panels, seam.first)
+    and is_mark_for(words[1], panels, seam.second)
+}
+
 fn read_seam(line: Size, words: [Str], panels: [Panel], positions: Map<Text, Size>) -> Seam {
   proved require every panel in panels { has_exact_middles(panel) }
-  claim if succeeds {
-    words.size == 2
-      and is_mark_for(words[0], panels, positions, result.first)
-      and is_mark_for(words[1], panels, positions, result.second)
-  }
+  proved require is_index_of(panels, positions)
+  claim if succeeds { is_seam_for(words, panels, result) and result.line == line }
 
   [first, second] = words
     else fail BadLine { message: "a seam joins two edges, as in a.right b.left" }
@@ -205,43 +220,102 @@ fn read_seam(line: Size, words: [Str], panels: [Panel], positions: Map<Text, Siz
   }
 }
 
-// Calls `handle` with the number, the first word and the other words of each line that has any.
-fn each_statement(text: Str, handle: fn(Size, Str, [Str]) fails BadLine) {
+// A line that has any words: its number, its first word and the others.
+data Statement { line: Size, keyword: Str, words: List<Str> }
+
+fn statements_of(text: Str) -> List<Statement> {
+  var statements = List<Statement>()
   for index, line in text.trim_prefix("\u{feff}").lines() {
-    words = unicode.words(line.cut('#').0).list()
+    words = unicode.words(line.cut('#').0)
     keyword = words.first() else continue
-    handle(index + 1, keyword, words[1..]) catch e {
-      fail Mistake { line: index + 1, message: e.message }
-    }
+    statements.push(Statement { line: index + 1, keyword, words: words[1..] })
+  }
+
+  statements
+}
+
+// Adds the line's number to whatever is wrong with it.
+fn on_line(line: Size, handle: fn() fails BadLine) {
+  handle() catch e { fail Mistake { line, message: e.message } }
+}
+
+spec fn is_in_job(statement: Statement, job: Job) -> Bool {
+  match statement.keyword {
+    "fabric" => is_fabric_for(statement.words, job.fabric)
+    "panel" => has_panel(job.panels, statement)
+    "seam" => has_seam(job.seams, job.panels, statement)
+    else => false
+  }
+}
+
+spec fn has_panel(panels: [Panel], statement: Statement) -> Bool {
+  any panel in panels { is_panel_for(statement.words, panel) }
+}
+
+spec fn has_seam(seams: [Seam], panels: [Panel], statement: Statement) -> Bool {
+  any seam in seams {
+    seam.line == statement.line and is_seam_for(statement.words, panels, seam)
   }
 }
 
 pub fn read(text: Str) -> Job {
+  // No line is left out of the job, and nothing is added to it.
+  claim if succeeds {
+    every statement in statements_of(text) { is_in_job(statement, result) }
+  }
+
+  claim if succeeds {
+    result.panels.size == statements_of(text).count(each => each.keyword == "panel")
+      and result.seams.size == statements_of(text).count(each => each.keyword == "seam")
+  }
+
+  statements = statements_of(text)
   var fabric: Fabric? = none
   var panels = List<Panel>(), positions = Map<Text, Size>()
-  each_statement(text, (_, keyword, words) => match keyword {
-    "fabric" => {
-      if fabric is not none { fail BadLine { message: "a job has only one fabric" } }
-      fabric = read_fabric(words)
-    }
-    "panel" => {
-      panel = read_panel(words)
-      if positions.has(panel.name) {
-        fail BadLine { message: "two panels are named {panel.name}" }
+  for at, statement in statements {
+    invariant is_index_of(panels, positions)
+    invariant every panel in panels { has_exact_middles(panel) }
+    invariant panels.size == statements[..at].count(each => each.keyword == "panel")
+    invariant every done in statements[..at] {
+      match done.keyword {
+        "fabric" => fabric is some(known) and is_fabric_for(done.words, known)
+        "panel" => has_panel(panels, done)
+        else => done.keyword == "seam"
       }
-
-      positions[panel.name] = panels.size
-      panels.push(panel)
     }
-    "seam" => {}
-    else => fail BadLine { message: "expected fabric, panel or seam, not {keyword}" }
-  })
+
+    on_line(statement.line, () => match statement.keyword {
+      "fabric" => {
+        if fabric is not none { fail BadLine { message: "a job has only one fabric" } }
+        fabric = read_fabric(statement.words)
+      }
+      "panel" => {
+        panel = read_panel(statement.words)
+        if positions.has(panel.name) {
+          fail BadLine { message: "two panels are named {panel.name}" }
+        }
+
+        positions[panel.name] = panels.size
+        panels.push(panel)
+      }
+      "seam" => {}
+      else => fail BadLine { message: "expected fabric, panel or seam, not {statement.keyword}" }
+    })
+  }
 
   // Seams are read last, so that one can come before its panels.
   var seams = List<Seam>()
-  each_statement(text, (line, keyword, words) => {
-    if keyword == "seam" { seams.push(read_seam(line, words, panels, positions)) }
-  })
+  for at, statement in statements {
+    invariant seams.size == statements[..at].count(each => each.keyword == "seam")
+    invariant every done in statements[..at] {
+      if done.keyword == "seam" { has_seam(seams, panels, done) }
+    }
+
+    if statement.keyword != "seam" { continue }
+    on_line(statement.line, () => {
+      seams.push(read_seam(statement.line, statement.words, panels, positions))
+    })
+  }
 
   if panels.is_empty() {
     fail Mistake { line: none, message: "the job has no panels" }

@@ -36,6 +36,12 @@ test "a middle is exact, though it takes one more decimal place than can be writ
   expect job.seams[0].first.distance == 3_000_005
 }
 
+test "only spaces and comments are left out of the statements" {
+  statements = statements_of("a b\u{a0}c#d e\n\n # f\r\n\tg  h \ni")
+  expect statements.map(each => "{each.line} {each.keyword}:{each.words.join(",")}")
+    == ["1 a:b,c", "4 g:h", "5 i:"]
+}
+
 test "a mistake in a panel is explained" {
   expect complaint("panel") == "a panel needs a name"
   expect complaint(seat_line) == "two panels are named seat"

@@ -36,3 +36,10 @@ test "a length is shown exactly, with no trailing zeros" {
   expect show(10_000_000) == "100"
   expect show(3_125) == "0.03125"
 }
+
+test "any length that can be written is read and shown as that number" (ticks: Length) {
+  length = ticks - ticks % 10
+  written = "{length / 100_000}.{(length % 100_000 / 10).zero_pad(4)}"
+  expect read(written) == length
+  expect read(show(length)) == length
+}
