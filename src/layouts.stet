@@ -75,6 +75,22 @@ spec fn pattern_meets(job: Job, cuts: [Cut], seam: Seam) -> Bool {
   }
 }
 
+// Returns a step out of a panel over one of its edges, as a step on the fabric.
+spec fn outward(cut: Cut, edge: Side) -> (Int, Int) {
+  match edge {
+    :top => turned(cut.turn, 0, -1)
+    :right => turned(cut.turn, 1, 0)
+    :bottom => turned(cut.turn, 0, 1)
+    :left => turned(cut.turn, -1, 0)
+  }
+}
+
+// The way out of one panel is the way into the other, so the pattern faces one way on both.
+spec fn pattern_carries_on(cuts: [Cut], seam: Seam) -> Bool {
+  (x, y) = outward(cuts[seam.first.panel], seam.first.edge)
+  outward(cuts[seam.second.panel], seam.second.edge) == (-x, -y)
+}
+
 pub spec fn follows_rules(job: Job, layout: Layout) -> Bool {
   cuts = layout.cuts
   cuts.size == job.panels.size
@@ -86,7 +102,9 @@ pub spec fn follows_rules(job: Job, layout: Layout) -> Bool {
     and every i in 0..cuts.size {
       every j in 0..i { are_apart(cuts[i].area, cuts[j].area) }
     }
-    and every seam in job.seams { pattern_meets(job, cuts, seam) }
+    and every seam in job.seams {
+      pattern_meets(job, cuts, seam) and pattern_carries_on(cuts, seam)
+    }
 }
 
 fn is_cut_for(panel: Panel, cut: Cut) -> Bool {
@@ -97,10 +115,10 @@ fn is_cut_for(panel: Panel, cut: Cut) -> Bool {
 
 fn is_matched(job: Job, cuts: [Cut], seam: Seam) -> Bool {
   require cuts.size == job.panels.size, seam.first.panel < cuts.size, seam.second.panel < cuts.size
-  claim if result and every i, cut in cuts {
+  claim if every i, cut in cuts {
     nap_is_right(job.panels[i], cut) and size_is_right(job.panels[i], cut)
   } {
-    pattern_meets(job, cuts, seam)
+    result == (pattern_meets(job, cuts, seam) and pattern_carries_on(cuts, seam))
   }
 
   first = cuts[seam.first.panel]
@@ -112,7 +130,7 @@ fn is_matched(job: Job, cuts: [Cut], seam: Seam) -> Bool {
 }
 
 pub fn is_sound(job: Job, layout: Layout) -> Bool {
-  claim if result { follows_rules(job, layout) }
+  claim result == follows_rules(job, layout)
 
   cuts = layout.cuts
   if cuts.size != job.panels.size { return false }
