@@ -91,20 +91,25 @@ spec fn pattern_carries_on(cuts: [Cut], seam: Seam) -> Bool {
   outward(cuts[seam.second.panel], seam.second.edge) == (-x, -y)
 }
 
+pub spec fn seam_is_right(job: Job, cuts: [Cut], seam: Seam) -> Bool {
+  pattern_meets(job, cuts, seam) and pattern_carries_on(cuts, seam)
+}
+
+// Each panel has one cut, with its size and its nap, wherever that lies.
+pub spec fn panels_are_right(job: Job, cuts: [Cut]) -> Bool {
+  cuts.size == job.panels.size and every i, cut in cuts {
+    nap_is_right(job.panels[i], cut) and size_is_right(job.panels[i], cut)
+  }
+}
+
 pub spec fn follows_rules(job: Job, layout: Layout) -> Bool {
   cuts = layout.cuts
-  cuts.size == job.panels.size
-    and every i, cut in cuts {
-      nap_is_right(job.panels[i], cut)
-        and size_is_right(job.panels[i], cut)
-        and is_on_fabric(cut.area, job.fabric.width, layout.length)
-    }
+  panels_are_right(job, cuts)
+    and every cut in cuts { is_on_fabric(cut.area, job.fabric.width, layout.length) }
     and every i in 0..cuts.size {
       every j in 0..i { are_apart(cuts[i].area, cuts[j].area) }
     }
-    and every seam in job.seams {
-      pattern_meets(job, cuts, seam) and pattern_carries_on(cuts, seam)
-    }
+    and every seam in job.seams { seam_is_right(job, cuts, seam) }
 }
 
 fn is_cut_for(panel: Panel, cut: Cut) -> Bool {
@@ -115,11 +120,7 @@ fn is_cut_for(panel: Panel, cut: Cut) -> Bool {
 
 fn is_matched(job: Job, cuts: [Cut], seam: Seam) -> Bool {
   require cuts.size == job.panels.size, seam.first.panel < cuts.size, seam.second.panel < cuts.size
-  claim if every i, cut in cuts {
-    nap_is_right(job.panels[i], cut) and size_is_right(job.panels[i], cut)
-  } {
-    result == (pattern_meets(job, cuts, seam) and pattern_carries_on(cuts, seam))
-  }
+  claim if panels_are_right(job, cuts) { result == seam_is_right(job, cuts, seam) }
 
   first = cuts[seam.first.panel]
   second = cuts[seam.second.panel]

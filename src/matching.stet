@@ -30,12 +30,12 @@ pub fn Links.chain(self, from: Size, to: Size) -> List<Size> {
 fn facing(job: Job, mark: Mark) -> geometry.Side { job.panels[mark.panel].nap.turn.side(mark.edge) }
 
 // The pattern can only carry on over a seam whose edges face each other on the fabric.
-fn faces_one_way(job: Job, seam: Seam) -> Bool {
+pub fn faces_one_way(job: Job, seam: Seam) -> Bool {
   facing(job, seam.first) == opposite(facing(job, seam.second))
 }
 
 // How far the second panel's cut is from the first one's, if their marks are laid on each other.
-fn shift_across(job: Job, seam: Seam) -> Point {
+pub fn shift_across(job: Job, seam: Seam) -> Point {
   first = job.panels[seam.first.panel].mark_in_cut(seam.first)
   first.minus(job.panels[seam.second.panel].mark_in_cut(seam.second))
 }

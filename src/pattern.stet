@@ -66,6 +66,22 @@ proof fn phase_is_a_shift_away(repeat: Repeat, point: Point) {
   prove is_shift(repeat, point.x - phase.x, point.y - phase.y, Steps { columns, rows })
 }
 
+pub proof fn shifts_subtract(repeat: Repeat, x: Int, y: Int, other_x: Int, other_y: Int) {
+  require repeats_after(repeat, x, y), repeats_after(repeat, other_x, other_y)
+  claim repeats_after(repeat, x - other_x, y - other_y)
+
+  prove every a: Steps {
+    every b: Steps {
+      if is_shift(repeat, x, y, a) and is_shift(repeat, other_x, other_y, b) {
+        is_shift(repeat, x - other_x, y - other_y, Steps {
+          columns: a.columns - b.columns,
+          rows: a.rows - b.rows,
+        })
+      }
+    }
+  }
+}
+
 test "a straight repeat is level in every column" {
   repeat = Repeat { across: 10, along: 8, kind: :straight }
   expect repeat.phase(Point { x: each(-7, 3, 13, 23), y: each(-7, 1, 9) }) == Point { x: 3, y: 1 }
