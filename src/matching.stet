@@ -36,6 +36,9 @@ pub fn faces_one_way(job: Job, seam: Seam) -> Bool {
 
 // How far the second panel's cut is from the first one's, if their marks are laid on each other.
 pub fn shift_across(job: Job, seam: Seam) -> Point {
+  require seam.first.panel < job.panels.size, seam.second.panel < job.panels.size
+  claim never panics
+
   first = job.panels[seam.first.panel].mark_in_cut(seam.first)
   first.minus(job.panels[seam.second.panel].mark_in_cut(seam.second))
 }

@@ -93,7 +93,7 @@ proof fn forced_at_start(job: Job, seams: [Size], start: Size) {
   prove pattern.is_shift(job.fabric.repeat, 0, 0, pattern.Steps { columns: 0, rows: 0 })
 }
 
-proof fn forced_over_seam(
+pub proof fn forced_over_seam(
   job: Job,
   seams: [Size],
   start: Size,

@@ -2,13 +2,27 @@ import ./geometry { Rect }
 import ./jobs { Job }
 import ./layouts { Cut, Layout, follows_rules, is_sound }
 import ./pieces { Pieces }
+import ./refusals
 import ./search
 
 // Fails with NoLayout if there's no way to cut the job. `work` limits the search for a short one.
 pub fn plan(job: Job, work: Int) -> Layout {
   claim if succeeds { follows_rules(job, result) }
+  claim if fails refusal { refusals.is_true_of(job, refusal) }
 
-  to_pack = Pieces(job)
+  // A job that can be cut is never refused.
+  claim if fails {
+    every layout: Layout { not follows_rules(job, layout) }
+  }
+
+  to_pack = Pieces(job) catch refusal {
+    if not refusals.is_justified(job, refusal) {
+      panic("the reasons for refusing the job don't hold")
+    }
+
+    fail refusal
+  }
+
   packed = search.shortest(to_pack, work)
   cuts = List.filled_by(job.panels.size, at => Cut {
     area: Rect.at(packed.corners[at], to_pack.all[at].size),

@@ -1,0 +1,38 @@
+part of refusals
+
+proof fn two_offsets_clash(job: Job, seams: [Size], start: Size, panel: Size, a: Point, b: Point) {
+  require is_forced(job, seams, start, panel, a), is_forced(job, seams, start, panel, b)
+  require not pattern.repeats_after(job.fabric.repeat, a.x - b.x, a.y - b.y)
+  claim every cuts: List<Cut> { not matches_seams(job, cuts, seams) } by {
+    if matches_seams(job, cuts, seams) {
+      offsets.offsets_add(job, cuts[start], cuts[panel], cuts[panel], b, a)
+    }
+  }
+}
+
+proof fn crowd_never_fits(job: Job, seams: [Size], panels: [Size], forced: Map<Size, Point>) {
+  require panels.size > 0
+  require every panel in panels {
+    forced.has(panel) and is_forced(job, seams, panels[0], panel, forced[panel])
+  }
+
+  require every panel in panels {
+    any other in panels { pushes_off(job, forced, panel, other) }
+  }
+
+  claim every cuts: List<Cut> { not fit_together(job, cuts, seams, panels) } by {
+    if fit_together(job, cuts, seams, panels)
+        and panels.min_by(panel => cuts.get(panel)?.area.left else 0) is some(leftmost) {
+      prove every other in panels { not pushes_off(job, forced, leftmost, other) } by {
+        (from, to) = (forced[leftmost], forced[other])
+        offsets.offsets_add(job, cuts[panels[0]], cuts[leftmost], cuts[other], from, to)
+        least_step_across(job, cuts[leftmost], cuts[other], to.x - from.x, to.y - from.y)
+      }
+    }
+  }
+}
+
+proof fn least_step_across(job: Job, from: Cut, to: Cut, x: Int, y: Int) {
+  require lies_at(job, from, to, x, y), from.area.left <= to.area.left
+  claim x.floor_mod(job.fabric.repeat.across) <= to.area.left - from.area.left
+}
