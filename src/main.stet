@@ -4,7 +4,9 @@ import io
 import system
 import ./diagram
 import ./job_file
+import ./layouts
 import ./planner
+import ./refusals
 import ./report
 
 type Effort = Int where 0 <= it <= 1_000_000
@@ -36,6 +38,28 @@ fn complain(exit_code: u8, message: Str) -> u8 {
 }
 
 fn main() -> u8 {
+  // All that's printed is the list or the picture of a good layout for the job that was read.
+  claim before report.cutting_list(job, layout) {
+    job_file.read returned job and layouts.follows_rules(job, layout)
+  }
+
+  claim before diagram.svg(job, layout) {
+    job_file.read returned job and layouts.follows_rules(job, layout)
+  }
+
+  claim before io.write_stdout(printed) {
+    any report.cutting_list(_, _) returned list { printed == list.bytes }
+      or any diagram.svg(_, _) returned picture { printed == picture.bytes }
+  }
+
+  claim never uses Stdout except [io.write_stdout, cli.read, cli.report]  // cli prints --help.
+
+  // A job that's refused exits with 1, and gets no layout and only true reasons.
+  claim if planner.plan failed _ { io.write_stdout never called and result == 1 }
+  claim before report.explain(job, conflict) {
+    job_file.read returned job and refusals.is_impossible(job, conflict)
+  }
+
   options = cli.read<Options>("cutplan") catch e { return cli.report(e) }
   input = io.reader_or_stdin(options.file?.path()).read_all() catch e {
     return complain(bad_input_code, "{e}")
