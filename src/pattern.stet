@@ -98,3 +98,22 @@ test "a miss is measured to the nearest motif" {
   expect repeat.miss(Point { x: 21, y: 7 }) == Point { x: 1, y: 1 }
   expect repeat.miss(Point { x: 8, y: 4 }) == Point { x: 2, y: 0 }
 }
+
+test "a miss is the way to some motif, and no motif is nearer" {
+  repeat = Repeat { across: each(1, 3, 10), along: each(2, 8, 30), kind: each(Kind.all) }
+  half_rows_per_column = if repeat.kind is :half_drop { 1 } else { 0 }
+  for x in -10..=10 {
+    for y in -8..=8 {
+      var misses = List<Point>()
+      for column in -11..=11 {
+        for row in -10..=10 {
+          motif_y = (2 * row + half_rows_per_column * column) * repeat.along / 2
+          misses.push(Point { x: (column * repeat.across - x).abs(), y: (motif_y - y).abs() })
+        }
+      }
+
+      miss = repeat.miss(Point { x, y })
+      expect misses.has(miss) and misses.all(other => miss.x + miss.y <= other.x + other.y)
+    }
+  }
+}

@@ -30,12 +30,12 @@ fn tiny_mark(edit rng: random.Rng, panels: [Panel], facing: Side) -> Mark {
 }
 
 // The sizes are a few ticks, so that every position can be tried, and loops often close by chance.
-fn tiny_job(seed: Int) -> Job {
+fn tiny_job(seed: Int, max_panels: Int = 4) -> Job {
   var rng = random.new(seed)
   kind: pattern.Kind = if rng.chance(0.5) { :straight } else { :half_drop }
   repeat = Repeat { across: rng.between(1, 5), along: 2 * rng.between(1, 2), kind }
   var panels = List<Panel>(), seams = List<Seam>()
-  for at in 0..rng.between(1, 4) { panels.push(tiny_panel(edit rng, "p{at}")) }
+  for at in 0..rng.between(1, max_panels) { panels.push(tiny_panel(edit rng, "p{at}")) }
   for line in 0..rng.below(panels.size + 1) {
     side = Side.all[rng.below(4)]
     other = if rng.chance(0.95) { geometry.opposite(side) } else { Side.all[rng.below(4)] }
@@ -68,9 +68,14 @@ fn with_only(job: Job, seams: [Size]) -> Job {
   Job { ..job, seams: seams.map(at => job.seams[at]) }
 }
 
+// On this fabric, only seams that contradict can stop a tiny job.
+fn widened(job: Job) -> Job {
+  Job { ..job, fabric: Fabric { ..job.fabric, width: 6 + 2 * job.fabric.repeat.across } }
+}
+
 // The seams that are named have to be impossible by themselves. A loop has to need all of its own.
 fn check_conflict(job: Job, conflict: Conflict) {
-  wide = Job { ..job, fabric: Fabric { ..job.fabric, width: 6 + 2 * job.fabric.repeat.across } }
+  wide = widened(job)
   match conflict {
     :turned(seam) => expect not can_be_cut(with_only(job, [seam]))
     :open_loop(seams, _) => {
@@ -87,10 +92,23 @@ fn check_conflict(job: Job, conflict: Conflict) {
   }
 }
 
+// No contradiction is held back, so none is left without the last seam that each conflict names.
+fn check_all_are_named(job: Job, refusal: NoLayout) {
+  blamed = refusal.conflicts.filter_map(conflict => match conflict {
+    :turned(seam) => some(seam)
+    :open_loop(seams, _) => seams.last()
+    :too_wide(_) | :crowded(_, _) => none
+  })
+
+  rest = List.filled_by(job.seams.size, at => Size(at)).filter(at => not blamed.has(at))
+  expect plan(with_only(widened(job), rest), 0) succeeds
+}
+
 // Returns what came of the job, so that a test can see that every kind of answer was tried.
 fn check_against_every_position(job: Job) -> Text {
   layout = plan(job, 50_000) catch refusal {
     for conflict in refusal.conflicts { check_conflict(job, conflict) }
+    check_all_are_named(job, refusal)
     return match refusal.conflicts[0] {
       :turned(_) => "turned"
       :open_loop(_, _) => "open loop"
@@ -115,4 +133,22 @@ test "the tiny jobs reach every kind of answer" {
   }
 
   expect answers.size == 5 and answers.all((_, count) => count >= 5)
+}
+
+// These are too large to try every position, but `plan` panics unless its answer passes a check.
+test "a job of many panels gets a layout or a refusal that names every contradiction" {
+  var cut = 0, crowds = 0, several_loops = 0
+  for seed in 0..2000 {
+    job = tiny_job(seed, max_panels: 30)
+    _ = plan(job, 5_000) catch refusal {
+      check_all_are_named(job, refusal)
+      crowds += refusal.conflicts.count(each => each is :crowded(_, panels) and panels.size > 2)
+      if refusal.conflicts.count(each => each is :open_loop(_, _)) > 1 { several_loops += 1 }
+      continue
+    }
+
+    cut += 1
+  }
+
+  expect cut >= 5 and crowds >= 5 and several_loops >= 5
 }
