@@ -113,3 +113,15 @@ test "a name that XML can't hold doesn't spoil the picture" with scenarios {
     expect run_command("--svg", input: job).stdout.contains(">c\u{fffd}\u{fffd}</text>")
   })
 }
+
+test "the largest and the smallest numbers stay exact" with scenarios {
+  job = """
+    fabric width=1000000 across=1000000 along=0.0001 repeat=half-drop
+    panel a width=1000000 height=1000000 nap=down allowance=0 allowance.top=1000000
+    panel b width=0.0001 height=0.0001 nap=down allowance=0
+    seam a.right@0 b.left@0
+    """
+  with_tool(() => {
+    expect run_command("", input: job).stdout.starts_with("Length 2000000.00015, width 1000000,")
+  })
+}
