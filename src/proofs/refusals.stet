@@ -24,12 +24,29 @@ proof fn crowd_never_fits(job: Job, seams: [Size], panels: [Size], forced: Map<S
     if fit_together(job, cuts, seams, panels)
         and panels.min_by(panel => cuts.get(panel)?.area.left else 0) is some(leftmost) {
       prove every other in panels { not pushes_off(job, forced, leftmost, other) } by {
-        (from, to) = (forced[leftmost], forced[other])
-        offsets.offsets_add(job, cuts[panels[0]], cuts[leftmost], cuts[other], from, to)
-        least_step_across(job, cuts[leftmost], cuts[other], to.x - from.x, to.y - from.y)
+        leaves_room(job, cuts, forced, cuts[panels[0]], leftmost, other)
       }
     }
   }
+}
+
+proof fn leaves_room(
+  job: Job,
+  cuts: [Cut],
+  forced: Map<Size, Point>,
+  start: Cut,
+  left: Size,
+  right: Size,
+) {
+  require layouts.panels_are_right(job, cuts), left < cuts.size, right < cuts.size
+  require forced.has(left), lies_at(job, start, cuts[left], forced[left].x, forced[left].y)
+  require forced.has(right), lies_at(job, start, cuts[right], forced[right].x, forced[right].y)
+  require 0 <= cuts[left].area.left <= cuts[right].area.left, is_within_width(job, cuts, right)
+  claim not pushes_off(job, forced, left, right)
+
+  (from, to) = (forced[left], forced[right])
+  offsets.offsets_add(job, start, cuts[left], cuts[right], from, to)
+  least_step_across(job, cuts[left], cuts[right], to.x - from.x, to.y - from.y)
 }
 
 proof fn least_step_across(job: Job, from: Cut, to: Cut, x: Int, y: Int) {
