@@ -34,9 +34,7 @@ fn Settings.new(words: [Str]) -> Settings {
   }
 
   var unread = Map<Text, Text>()
-  for at, word in words {
-    invariant every key: Text { unread.get(key) == setting(words[..at], key) }
-
+  for word in words {
     (name, some(value)) = word.cut('=')
       else fail BadLine { message: "expected name=value, not {word}" }
     if unread.has(name) { fail BadLine { message: "{name} is given twice" } }
@@ -273,8 +271,8 @@ pub fn read(text: Str) -> Job {
   var fabric: Fabric? = none
   var panels = List<Panel>(), positions = Map<Text, Size>()
   for at, statement in statements {
-    invariant is_index_of(panels, positions)
-    invariant every panel in panels { has_exact_middles(panel) }
+    // This is what `read_seam` needs of the panels.
+    invariant is_index_of(panels, positions) and every panel in panels { has_exact_middles(panel) }
     invariant panels.size == statements[..at].count(each => each.keyword == "panel")
     invariant every done in statements[..at] {
       match done.keyword {

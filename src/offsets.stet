@@ -73,7 +73,7 @@ pub fn forced_offsets(job: Job, seams: [Size], start: Size) -> Map<Size, Point> 
   offsets
 }
 
-pub proof fn seam_sets_shift(job: Job, cuts: [Cut], seam: Seam) {
+proof fn seam_sets_shift(job: Job, cuts: [Cut], seam: Seam) {
   require panels_are_right(job, cuts), seam.first.panel < cuts.size, seam.second.panel < cuts.size
   require seam_is_right(job, cuts, seam)
   claim faces_one_way(job, seam)
@@ -89,8 +89,6 @@ pub proof fn seam_sets_shift(job: Job, cuts: [Cut], seam: Seam) {
 proof fn forced_at_start(job: Job, seams: [Size], start: Size) {
   require start < job.panels.size
   claim is_forced(job, seams, start, start, Point { x: 0, y: 0 })
-
-  prove pattern.is_shift(job.fabric.repeat, 0, 0, pattern.Steps { columns: 0, rows: 0 })
 }
 
 pub proof fn forced_over_seam(
@@ -117,6 +115,7 @@ pub proof fn forced_over_seam(
         == lies_at(job, cuts[start], cuts[seam.second.panel], second.x, second.y)
     }
   } by {
+    // The seam is one side of a triangle whose other two sides begin at `start`.
     seam_sets_shift(job, cuts, seam)
     offsets_add(job, cuts[start], cuts[seam.first.panel], cuts[seam.second.panel], first, second)
   }
@@ -134,10 +133,4 @@ pub proof fn offsets_add(job: Job, start: Cut, a: Cut, b: Cut, to_a: Point, to_b
   (b_x, b_y) = (start.area.left + to_b.x - b.area.left, start.area.top + to_b.y - b.area.top)
   repeat = job.fabric.repeat
   if reaches_a and reaches_b { shifts_subtract(repeat, b_x, b_y, a_x, a_y) }
-  if is_between and reaches_b { shifts_subtract(repeat, b_x, b_y, b_x - a_x, b_y - a_y) }
-  if is_between and reaches_a {
-    shifts_subtract(repeat, a_x, a_y, a_x, a_y)
-    shifts_subtract(repeat, 0, 0, a_x, a_y)
-    shifts_subtract(repeat, b_x - a_x, b_y - a_y, -a_x, -a_y)
-  }
 }
