@@ -23,7 +23,8 @@
   the layout can start anywhere in the repeat.
 - Cuts may touch, with no gap for the blade.
 - Every panel has to state its nap and its allowances, since a guess could spoil the fabric.
-- A panel's name is one word, with no `=`, `@`, `#` or control character.
+- A panel's name is one word, with no `=`, `@`, `#` or control character. The picture shows U+FFFE and
+  U+FFFF in a name as U+FFFD, since XML can't hold them.
 - An edge may be in several seams, and a panel may be sewn to itself.
 - All of the contradictions between seams are reported together. Problems with the fabric's width are
   reported once there are none of those.
