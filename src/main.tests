@@ -34,6 +34,13 @@ test "prints a cutting list, for a file or standard input" with scenarios {
   })
 }
 
+test "a seam is still matched when the comment above it ends with a lone CR" with scenarios {
+  job = pair.replace("seam", "# The seams\rseam")
+  with_tool(() => {
+    expect run_command("", input: job) == run_command("pair.job")
+  })
+}
+
 test "a panel lies the way its nap demands, though turning it would save most of the roll"
     with scenarios {
   job = "fabric width=100 across=1 along=1 repeat=straight\npanel a width=100 height=5 allowance=0"
