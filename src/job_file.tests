@@ -36,10 +36,51 @@ test "a middle is exact, though it takes one more decimal place than can be writ
   expect job.seams[0].first.distance == 3_000_005
 }
 
+fn described(statements: [Statement]) -> List<Text> {
+  statements.map(each => "{each.line} {each.keyword}:{each.words.join(",")}")
+}
+
 test "only spaces and comments are left out of the statements" {
   statements = statements_of("a b\u{a0}c#d e\n\n # f\r\n\tg  h \ni")
-  expect statements.map(each => "{each.line} {each.keyword}:{each.words.join(",")}")
-    == ["1 a:b,c", "4 g:h", "5 i:"]
+  expect described(statements) == ["1 a:b,c", "4 g:h", "5 i:"]
+}
+
+// These are all of Unicode's mandatory line breaks.
+table LineEnd         | written: Str {
+  line_feed           | "\n"
+  carriage_return     | "\r"
+  both                | "\r\n"
+  vertical_tab        | "\u{b}"
+  form_feed           | "\u{c}"
+  next_line           | "\u{85}"
+  line_separator      | "\u{2028}"
+  paragraph_separator | "\u{2029}"
+}
+
+data DrawnLine { has_words: Bool, comment: Text?, end: LineEnd }
+
+test "every line is read with its number, whatever its comment and its line break" (
+  lines: List<DrawnLine>,
+) {
+  var text = "", expected = List<Text>(), number = 1
+  for line in lines {
+    if line.has_words {
+      text.add("seam a{number} b")
+      expected.push("{number} seam:a{number},b")
+    }
+
+    if line.comment is some(drawn) {
+      var comment = copy drawn
+      for end in LineEnd.all { comment = comment.replace(end.written, "") }
+      text.add("#{comment}")
+    }
+
+    // An LF straight after a CR only finishes that line break.
+    if not (text.ends_with("\r") and line.end is :line_feed) { number += 1 }
+    text.add(line.end.written)
+  }
+
+  expect described(statements_of(text)) == expected
 }
 
 test "a mistake in a panel is explained" {
