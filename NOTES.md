@@ -25,6 +25,8 @@
 - Every panel has to state its nap and its allowances, since a guess could spoil the fabric.
 - A panel's name is one word, with no `=`, `@`, `#` or control character. The picture shows U+FFFE and
   U+FFFF in a name as U+FFFD, since XML can't hold them.
+- A line, and any comment on it, ends at LF, CR LF, CR, a vertical tab, a form feed, U+0085, U+2028 or
+  U+2029.
 - An edge may be in several seams, and a panel may be sewn to itself.
 - All of the contradictions between seams are reported together. Problems with the fabric's width are
   reported once there are none of those.

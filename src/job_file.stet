@@ -218,12 +218,20 @@ fn read_seam(line: Size, words: [Str], panels: [Panel], positions: Map<Text, Siz
   }
 }
 
+// Pasted text can bring line breaks other than LF and CR LF. Each has to end a comment, which would
+// otherwise swallow what looks like the next line.
+fn lines_of(text: Str) -> List<Str> {
+  text.lines().flat_map(line => unicode.split_where(line, c => {
+    c is '\r' | '\u{b}' | '\u{c}' | '\u{85}' | '\u{2028}' | '\u{2029}'
+  }))
+}
+
 // A line that has any words: its number, its first word and the others.
 data Statement { line: Size, keyword: Str, words: List<Str> }
 
 fn statements_of(text: Str) -> List<Statement> {
   var statements = List<Statement>()
-  for index, line in text.trim_prefix("\u{feff}").lines() {
+  for index, line in lines_of(text.trim_prefix("\u{feff}")) {
     words = unicode.words(line.cut('#').0)
     keyword = words.first() else continue
     statements.push(Statement { line: index + 1, keyword, words: words[1..] })
