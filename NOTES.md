@@ -3,10 +3,20 @@
 ## Open questions
 - **What is the spacing across a half-drop pattern?** Mills quote it both ways. Here `across` is the
   distance from one column of motifs to the next, so a motif comes back level after twice that.
+  Giving the doubled figure can leave seams unmatched, and the command can't tell.
 - **Can a pattern meet itself turned round?** The spec gives only spacings, so no symmetry is
   assumed. A seam whose naps would differ once it's opened flat, such as two top edges with both
-  naps running down, is a contradiction by itself.
+  naps running down, is a contradiction by itself. So a box cushion whose sides all have the nap
+  running down can be matched to its top only at the front, even in a check or a stripe.
 - **Where do edges of different lengths meet?** At their middles, unless the seam gives a mark on each.
+- **Should a seam be refused if its edges share no length?** It's accepted. With `b` upside down,
+  `seam a.top@0 b.top@0` joins the two at one corner only, since each mark is from its own panel's left.
+  Someone who meant the whole edges gets no warning, and a pattern that doesn't meet.
+- **Should a loop that misses by a hair be let through?** It's refused, since the spec gives no
+  tolerance. A repeat of a third of 137, written as 45.6667, never closes a loop of 137.
+- **Is the search good enough for a large order?** It treats an order as one job, and falls behind past
+  about 60 panels. 24 of examples/armchair.job take 8318.5, or 8028.5 at `--effort 100`, but cutting one
+  chair's layout 24 times takes 7716. Searching a few groups at a time would be the alternative.
 
 ## Rules that must always hold
 1. The pattern meets along the stitching line of every seam, whatever the allowances are.
@@ -17,8 +27,8 @@
 6. A job that can be cut is never refused.
 
 ## Other rules
-- A match is exact. A loop of seams that misses by 0.0001 is a contradiction, since the spec gives no
-  tolerance.
+- A match is exact. A loop of seams that misses by 0.0001 is a contradiction.
+- More effort doesn't always give a shorter layout, since each effort is a search of its own.
 - Only the panels' places in the pattern relative to each other are chosen. No motif is centered, so
   the layout can start anywhere in the repeat.
 - Cuts may touch, with no gap for the blade.
@@ -29,4 +39,5 @@
   U+2029.
 - An edge may be in several seams, and a panel may be sewn to itself.
 - All of the contradictions between seams are reported together. Problems with the fabric's width are
-  reported once there are none of those.
+  reported once there are none of those: first the panels that are too wide by themselves, and once
+  there are none, one set of seams that pushes a panel off the fabric for each group of joined panels.
