@@ -93,6 +93,82 @@ test "input that can't be read exits with 2" with scenarios {
   })
 }
 
+// Both panels are cut 64 by 31, whichever of these the second is.
+const upright = "width=60 height=27 nap=down"
+const upside_down = "width=60 height=27 nap=up"
+const sideways = "width=27 height=60 nap=left"
+
+fn run_with_seam(second_panel: Str, seam: Str) -> CommandResult {
+  run_command("", input: """
+    fabric width=64 across=20 along=30 repeat=straight
+    panel a {upright} allowance=2
+    panel b {second_panel} allowance=2
+    seam {seam}
+    """)
+}
+
+test "a seam that joins two panels at one corner is a mistake in the job" with scenarios {
+  (second_panel, seam) = each(
+    (upside_down, "a.top@0 b.top@0"),
+    (upright, "a.right@27 b.left@0"),
+    (sideways, "a.bottom@0 b.right@60"),
+    // The nap changes direction here too, and the mistake comes before that contradiction.
+    (upright, "a.top@60 b.top@60"),
+  )
+
+  message = "the edges of {seam} share no length, and only meet at a corner"
+  with_tool(() => {
+    expect run_with_seam(second_panel, seam)
+      == CommandResult { exit_code: 2, stderr: "cutplan: line 4: {message}\n" }
+  })
+}
+
+fn listed(length: Str, rows: Str) -> CommandResult {
+  stdout = """
+    Length {length}, width 64, 96.9% used
+
+    Lay the fabric face up, with its nap running down. Measure from its top left corner
+    to the top left corner of each cut. The sizes include the seam allowances.
+
+    {rows}
+
+    """
+  CommandResult { stdout }
+}
+
+test "a seam whose edges share any length at all is matched, or is a contradiction" with scenarios {
+  with_tool(() => {
+    expect run_with_seam(upside_down, "a.top@0 b.top@60") == listed(
+      "64",
+      """
+        panel  across  along  width  length  top faces
+        a           0      0     64      31  up
+        b           0     33     64      31  down
+        """,
+    )
+    expect run_with_seam(upright, "a.right@27 b.left@0.0001") == listed(
+      "64.0001",
+      """
+        panel  across    along  width  length  top faces
+        b           0        0     64      31  up
+        a           0  33.0001     64      31  up
+        """,
+    )
+    expect run_with_seam(sideways, "a.bottom@0 b.right@0") == listed(
+      "64",
+      """
+        panel  across  along  width  length  top faces
+        b           0      0     64      31  left
+        a           0     33     64      31  up
+        """,
+    )
+    expect run_with_seam(upright, "a.top@0 b.top@60") == refused("""
+      The nap changes direction at this seam, so the pattern can't carry on over it:
+        line 4: seam a.top@0 b.top@60
+      """)
+  })
+}
+
 test "output that's lost exits with 3" with scenarios {
   with_tool(() => {
     process = start_command("pair.job")
