@@ -1,3 +1,5 @@
+import ./geometry { Point, Rect, Turn }
+
 const fabric_line = "fabric width=137 across=32 along=45.5 repeat=half-drop"
 const seat_line = "panel seat width=60 height=55 nap=left allowance=1.5 allowance.top=4"
 const whole_job = "{fabric_line}\n{seat_line}\nseam seat.top@2.5 seat.bottom@60\n"
@@ -106,6 +108,48 @@ test "a mistake in a seam is explained" {
   expect complaint("seam seat.top@1 seat.left").starts_with("give a mark on both edges")
   expect complaint("seam seat.top@56 seat.left@56")
     == "seat.left@56 is off the edge, which is 55 long"
+}
+
+// Returns the finished panel once it's turned so that the marked edge faces this way, and moved so
+// that the mark is at (0, 0).
+fn laid_out(size: Point, edge: Side, distance: Int, facing: Side) -> Rect {
+  turn = Turn.all.first_where(turn => turn.side(edge) == facing) else panic("one does")
+  mark = match edge {
+    :top => Point { x: distance, y: 0 }
+    :right => Point { x: size.x, y: distance }
+    :bottom => Point { x: distance, y: size.y }
+    :left => Point { x: 0, y: distance }
+  }
+
+  Rect.at(Point { x: 0, y: 0 }.minus(turn.point(mark, size)), turn.size(size))
+}
+
+// Returns both ends of an edge, the nearest marks to them that can be written, and its middle.
+fn telling_marks(size: Point, edge: Side) -> List<Int> {
+  whole = if edge is :top | :bottom { size.x } else { size.y }
+  [0, 10, whole / 2, whole - 10, whole]
+}
+
+test "a seam is read exactly if its panels, laid side by side, touch along some length" {
+  (a_edge, b_edge, b_nap) = (each(Side.all), each(Side.all), each(Nap.all))
+  (a_size, b_size) = (Point { x: 300_000, y: 500_000 }, Point { x: 700_000, y: 200_000 })
+  for a_mark in telling_marks(a_size, a_edge) {
+    for b_mark in telling_marks(b_size, b_edge) {
+      a = laid_out(a_size, a_edge, a_mark, :bottom)
+      b = laid_out(b_size, b_edge, b_mark, :top)
+      job = """
+        {fabric_line}
+        panel a width=3 height=5 nap=down allowance=1
+        panel b width=7 height=2 nap={b_nap.name} allowance=2
+        seam a.{a_edge.name}@{lengths.show(a_mark)} b.{b_edge.name}@{lengths.show(b_mark)}
+        """
+      if max(a.left, b.left) < min(a.right, b.right) {
+        expect read(job) succeeds
+      } else {
+        expect read(job) fails Mistake { line: 4, .. }
+      }
+    }
+  }
 }
 
 test "a job has one fabric and some panels, and nothing else" {

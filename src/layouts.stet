@@ -75,6 +75,29 @@ spec fn pattern_meets(job: Job, cuts: [Cut], seam: Seam) -> Bool {
   }
 }
 
+// The point that's `step` clockwise from a mark is between the corners of the finished panel.
+spec fn is_on_edge(panel: Panel, mark: Mark, step: Int) -> Bool {
+  match mark.edge {
+    :top => 0 <= mark.distance + step <= panel.width
+    :right => 0 <= mark.distance + step <= panel.height
+    :bottom => 0 <= mark.distance - step <= panel.width
+    :left => 0 <= mark.distance - step <= panel.height
+  }
+}
+
+spec fn is_on_both_edges(panels: [Panel], seam: Seam, step: Int) -> Bool {
+  first = panels.get(seam.first.panel) else return false
+  second = panels.get(seam.second.panel) else return false
+  is_on_edge(first, seam.first, step) and is_on_edge(second, seam.second, -step)
+}
+
+// There's something to sew: a stretch of the stitching line that both finished edges cover.
+pub spec fn shares_length(panels: [Panel], seam: Seam) -> Bool {
+  any step: Int {
+    is_on_both_edges(panels, seam, step) and is_on_both_edges(panels, seam, step + 1)
+  }
+}
+
 // Returns a step out of a panel over one of its edges, as a step on the fabric.
 spec fn outward(cut: Cut, edge: Side) -> (Int, Int) {
   match edge {

@@ -54,6 +54,11 @@ fn main() -> u8 {
 
   claim never uses Stdout except [io.write_stdout, cli.read, cli.report]  // cli prints --help.
 
+  // A seam whose edges share no length gets neither a layout nor the blame for a contradiction.
+  claim before planner.plan(job, _) {
+    every seam in job.seams { layouts.shares_length(job.panels, seam) }
+  }
+
   // A job that's refused exits with 1, and gets no layout and only true reasons.
   claim if planner.plan failed _ { io.write_stdout never called and result == 1 }
   claim before report.explain(job, conflict) {
