@@ -9,9 +9,6 @@
   naps running down, is a contradiction by itself. So a box cushion whose sides all have the nap
   running down can be matched to its top only at the front, even in a check or a stripe.
 - **Where do edges of different lengths meet?** At their middles, unless the seam gives a mark on each.
-- **Should a seam be refused if its edges share no length?** It's accepted. With `b` upside down,
-  `seam a.top@0 b.top@0` joins the two at one corner only, since each mark is from its own panel's left.
-  Someone who meant the whole edges gets no warning, and a pattern that doesn't meet.
 - **Should a loop that misses by a hair be let through?** It's refused, since the spec gives no
   tolerance. A repeat of a third of 137, written as 45.6667, never closes a loop of 137.
 - **Is the search good enough for a large order?** It treats an order as one job, and falls behind past
@@ -25,6 +22,7 @@
 4. No panel overlaps another or hangs off the fabric, and the length to buy covers them all.
 5. If my matches contradict each other, I'm told which seams are involved, and get no layout.
 6. A job that can be cut is never refused.
+7. I never get a layout for a seam whose edges share no length.
 
 ## Other rules
 - A match is exact. A loop of seams that misses by 0.0001 is a contradiction.
@@ -37,6 +35,8 @@
   U+FFFF in a name as U+FFFD, since XML can't hold them.
 - A line, and any comment on it, ends at LF, CR LF, CR, a vertical tab, a form feed, U+0085, U+2028 or
   U+2029.
+- A seam whose edges share no length is a mistake in the job, whatever the naps, so it's reported
+  before any contradiction. Allowances don't count toward that length, and 0.0001 is enough.
 - An edge may be in several seams, and a panel may be sewn to itself.
 - All of the contradictions between seams are reported together. Problems with the fabric's width are
   reported once there are none of those: first the panels that are too wide by themselves, and once

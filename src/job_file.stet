@@ -2,6 +2,7 @@
 import unicode
 import ./geometry { Side }
 import ./jobs { Allowances, Fabric, Job, Mark, Nap, Panel, Seam }
+import ./layouts { is_on_both_edges, shares_length }
 import ./lengths { Extent, Length }
 import ./pattern { Repeat }
 
@@ -199,10 +200,35 @@ spec fn is_seam_for(words: [Str], panels: [Panel], seam: Seam) -> Bool {
     and is_mark_for(words[1], panels, seam.second)
 }
 
+// Returns how much of a mark's edge comes before it and after it, going clockwise round the panel.
+fn either_side(panel: Panel, mark: Mark) -> (Int, Int) {
+  rest = panel.edge_length(mark.edge) - mark.distance
+  if mark.edge is :top | :right { (mark.distance, rest) } else { (rest, mark.distance) }
+}
+
+// A seam runs clockwise round one panel and the other way round the other, so what comes before one
+// mark lies against what comes after the other.
+fn sewn_length(panels: [Panel], seam: Seam) -> Int {
+  claim (result > 0) == shares_length(panels, seam)
+
+  (first_before, first_after) = either_side(panels[seam.first.panel], seam.first)
+  (second_before, second_after) = either_side(panels[seam.second.panel], seam.second)
+  before = min(first_before, second_after)
+  after = min(first_after, second_before)
+
+  // The shared stretch starts this far before the marks.
+  prove if before + after > 0 {
+    is_on_both_edges(panels, seam, -before) and is_on_both_edges(panels, seam, 1 - before)
+  }
+
+  before + after
+}
+
 fn read_seam(line: Size, words: [Str], panels: [Panel], positions: Map<Text, Size>) -> Seam {
   proved require every panel in panels { has_exact_middles(panel) }
   proved require is_index_of(panels, positions)
   claim if succeeds { is_seam_for(words, panels, result) and result.line == line }
+  claim if succeeds { shares_length(panels, result) }
 
   [first, second] = words
     else fail BadLine { message: "a seam joins two edges, as in a.right b.left" }
@@ -210,12 +236,18 @@ fn read_seam(line: Size, words: [Str], panels: [Panel], positions: Map<Text, Siz
     fail BadLine { message: "give a mark on both edges, or on neither to join their middles" }
   }
 
-  Seam {
+  seam = Seam {
     first: read_mark(first, panels, positions),
     second: read_mark(second, panels, positions),
     line,
     text: "{first} {second}",
   }
+
+  if sewn_length(panels, seam) == 0 {
+    fail BadLine { message: "the edges of {seam.text} share no length, and only meet at a corner" }
+  }
+
+  seam
 }
 
 // Pasted text can bring line breaks other than LF and CR LF. Each has to end a comment, which would
@@ -273,6 +305,10 @@ pub fn read(text: Str) -> Job {
   claim if succeeds {
     result.panels.size == statements_of(text).count(each => each.keyword == "panel")
       and result.seams.size == statements_of(text).count(each => each.keyword == "seam")
+  }
+
+  claim if succeeds {
+    every seam in result.seams { shares_length(result.panels, seam) }
   }
 
   statements = statements_of(text)

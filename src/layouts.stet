@@ -85,7 +85,7 @@ spec fn is_on_edge(panel: Panel, mark: Mark, step: Int) -> Bool {
   }
 }
 
-spec fn is_on_both_edges(panels: [Panel], seam: Seam, step: Int) -> Bool {
+pub spec fn is_on_both_edges(panels: [Panel], seam: Seam, step: Int) -> Bool {
   first = panels.get(seam.first.panel) else return false
   second = panels.get(seam.second.panel) else return false
   is_on_edge(first, seam.first, step) and is_on_edge(second, seam.second, -step)

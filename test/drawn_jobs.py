@@ -98,6 +98,12 @@ class Mark(namedtuple("Mark", "panel edge distance")):
         x, y = turned(panel.top_faces, (x, y))
         return (corner[0] + panel.size[0] / 2 + x, corner[1] + panel.size[1] / 2 + y)
 
+    def edge_ends(self):
+        """The steps on the fabric from the mark to the ends of its edge, in order."""
+        x, y = self.on_fabric((0, 0))
+        ends = (self._replace(distance=end) for end in (0, self.panel.edge_length(self.edge)))
+        return sorted((end_x - x, end_y - y) for end_x, end_y in (end.on_fabric((0, 0)) for end in ends))
+
 
 class Seam:
     def __init__(self, marks, closes_loop):
@@ -105,6 +111,11 @@ class Seam:
 
     def line(self):
         return "seam " + " ".join(mark.word() for mark in self.marks)
+
+    def shares_length(self):
+        """Whether the edges overlap once their marks are together. They're parallel on the fabric."""
+        (a_start, a_end), (b_start, b_end) = (mark.edge_ends() for mark in self.marks)
+        return max(a_start, b_start) < min(a_end, b_end)
 
 
 class Job:
@@ -124,6 +135,9 @@ class Job:
                     self.close_loop(first, panel, last, way, rng)
                 else:
                     self.attach(other, panel, way, rng)
+
+        # Once in a while both marks fall on corners, with the edges end to end, which is a mistake.
+        self.seams = [seam for seam in self.seams if seam.shares_length()]
 
         # The fabric is often only just wide enough for the hidden layout.
         self.width = max(panel.hidden[0] + panel.size[0] for panel in self.panels)
