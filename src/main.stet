@@ -52,7 +52,11 @@ fn main() -> u8 {
       or any diagram.svg(_, _) returned picture { printed == picture.bytes }
   }
 
-  claim never uses Stdout except [io.write_stdout, cli.read, cli.report]  // cli prints --help.
+  // Lost output exits with 3. cli can't report a loss, so it's never asked to print the help.
+  claim never uses Stdout except [io.write_stdout, cli.read, cli.report]
+  claim before cli.read(prints_help: prints_help) { not prints_help }
+  claim before cli.report(stop) { stop.reason is not :help }
+  claim if io.write_stdout failed _ { result == 3 }
 
   // A seam whose edges share no length gets neither a layout nor the blame for a contradiction.
   claim before planner.plan(job, _) {

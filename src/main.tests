@@ -169,9 +169,9 @@ test "a seam whose edges share any length at all is matched, or is a contradicti
   })
 }
 
-test "output that's lost exits with 3" with scenarios {
+test "output that's lost exits with 3, whatever was asked for" with scenarios {
   with_tool(() => {
-    process = start_command("pair.job")
+    process = start_command(each("pair.job", "--svg pair.job", "--help", "-h", "pair.job --help"))
     process.close_output()
     expect process.wait_for_exit(1m) == 3
   })
