@@ -37,8 +37,19 @@ fn complain(exit_code: u8, message: Str) -> u8 {
   io.report(exit_code, "cutplan: {system.unquoted_line(message)}")
 }
 
+fn help_text(stop: cli.Error) -> Text { stop.help.map(line => "{line.unquoted()}\n").join("") }
+
+fn print(output: Str) -> u8 {
+  io.write_stdout(output) catch e {
+    return complain(lost_output_code, "the output is incomplete: {e}")
+  }
+
+  0
+}
+
 fn main() -> u8 {
-  // All that's printed is the list or the picture of a good layout for the job that was read.
+  // All that's printed is the help, or the list or the picture of a good layout for the job that
+  // was read.
   claim before report.cutting_list(job, layout) {
     job_file.read returned job and layouts.follows_rules(job, layout)
   }
@@ -50,6 +61,7 @@ fn main() -> u8 {
   claim before io.write_stdout(printed) {
     any report.cutting_list(_, _) returned list { printed == list.bytes }
       or any diagram.svg(_, _) returned picture { printed == picture.bytes }
+      or (cli.read failed _ and any help_text(_) returned help { printed == help.bytes })
   }
 
   // Lost output exits with 3. cli can't report a loss, so it's never asked to print the help.
@@ -69,7 +81,10 @@ fn main() -> u8 {
     job_file.read returned job and refusals.is_impossible(job, conflict)
   }
 
-  options = cli.read<Options>("cutplan") catch e { return cli.report(e) }
+  options = cli.read<Options>("cutplan", prints_help: false) catch stop {
+    return if stop.reason is :help { print(help_text(stop)) } else { cli.report(stop) }
+  }
+
   input = io.reader_or_stdin(options.file?.path()).read_all() catch e {
     return complain(bad_input_code, "{e}")
   }
@@ -86,10 +101,5 @@ fn main() -> u8 {
     return no_layout_code
   }
 
-  output = if options.svg { diagram.svg(job, layout) } else { report.cutting_list(job, layout) }
-  io.write_stdout(output) catch e {
-    return complain(lost_output_code, "the output is incomplete: {e}")
-  }
-
-  0
+  print(if options.svg { diagram.svg(job, layout) } else { report.cutting_list(job, layout) })
 }
