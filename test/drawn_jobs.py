@@ -198,3 +198,18 @@ class Job:
         columns = (a[0] - b[0]) / self.across
         rows = (a[1] - b[1]) / self.along - (columns / 2 if self.kind == "half-drop" else 0)
         return columns.denominator == 1 and rows.denominator == 1
+
+
+class Order(Job):
+    """Copies of the job with this seed, each with its own names and its lines kept together."""
+
+    def __init__(self, seed, count, copies):
+        super().__init__(seed, count)
+        self.panels, self.seams, self.statements = [], [], [self]
+        for copy in range(copies):
+            job = Job(seed, count)
+            for panel in job.panels:
+                panel.name += f"-{copy}"
+            self.panels += job.panels
+            self.seams += job.seams
+            self.statements += [statement for statement in job.statements if statement is not job]
