@@ -11,9 +11,6 @@
 - **Where do edges of different lengths meet?** At their middles, unless the seam gives a mark on each.
 - **Should a loop that misses by a hair be let through?** It's refused, since the spec gives no
   tolerance. A repeat of a third of 137, written as 45.6667, never closes a loop of 137.
-- **Is the search good enough for a large order?** It treats an order as one job, and falls behind past
-  about 60 panels. 24 of examples/armchair.job take 8318.5, or 8028.5 at `--effort 100`, but cutting one
-  chair's layout 24 times takes 7716. Searching a few groups at a time would be the alternative.
 
 ## Rules that must always hold
 1. The pattern meets along the stitching line of every seam, whatever the allowances are.
@@ -23,10 +20,15 @@
 5. If my matches contradict each other, I'm told which seams are involved, and get no layout.
 6. A job that can be cut is never refused.
 7. I never get a layout for a seam whose edges share no length.
+8. However large the order, every seam matches, every nap is right, and no cuts overlap.
 
 ## Other rules
 - A match is exact. A loop of seams that misses by 0.0001 is a contradiction.
 - More effort doesn't always give a shorter layout, since each effort is a search of its own.
+- A job of more than 60 panels is never longer than one search of it all would make it, and takes
+  about four times as long as that search, even where its batches gain nothing.
+- Batches follow the order of the job's panels, so mixing up the lines of different pieces of furniture
+  can lengthen a large order.
 - Only the panels' places in the pattern relative to each other are chosen. No motif is centered, so
   the layout can start anywhere in the repeat.
 - Cuts may touch, with no gap for the blade.

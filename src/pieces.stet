@@ -109,3 +109,21 @@ pub fn Pieces.new(job: Job) -> Pieces {
   if not conflicts.is_empty() { fail NoLayout { conflicts } }
   Pieces { fabric: job.fabric, all, groups }
 }
+
+// Returns the pieces at these positions as a job of their own. They have to be whole groups.
+pub fn Pieces.only(self, positions: [Size]) -> Pieces {
+  var all = List<Piece>(), groups = List<Group>(), renumbered = Map<Size, Size>()
+  for at in positions {
+    piece = @all[at]
+    if not renumbered.has(piece.group) {
+      renumbered[piece.group] = groups.size
+      groups.push(Group { members: [], origins: @groups[piece.group].origins })
+    }
+
+    group = renumbered[piece.group]
+    groups[group].members.push(all.size)
+    all.push(Piece { ..piece, group })
+  }
+
+  Pieces { fabric: @fabric, all, groups }
+}

@@ -1,9 +1,9 @@
+import ./batches
 import ./geometry { Rect }
 import ./jobs { Job }
 import ./layouts { Cut, Layout, follows_rules, is_sound }
 import ./pieces { Pieces }
 import ./refusals
-import ./search
 
 // Fails with NoLayout if there's no way to cut the job. `work` limits the search for a short one.
 pub fn plan(job: Job, work: Int) -> Layout {
@@ -23,7 +23,7 @@ pub fn plan(job: Job, work: Int) -> Layout {
     fail refusal
   }
 
-  packed = search.shortest(to_pack, work)
+  packed = batches.shortest(to_pack, work)
   cuts = List.filled_by(job.panels.size, at => Cut {
     area: Rect.at(packed.corners[at], to_pack.all[at].size),
     turn: job.panels[at].nap.turn,

@@ -91,8 +91,8 @@ fn small_change(pieces: Pieces, from: Candidate, edit rng: Rng) -> Recipe {
   recipe
 }
 
-fn anneal(pieces: Pieces, measure: Measure, work: Int) -> Packing {
-  var rng = random.stream(0, Int(measure))
+fn anneal(pieces: Pieces, measure: Measure, work: Int, seed: Int) -> Packing {
+  var rng = random.stream(seed, Int(measure))
   var current = Candidate(pieces, largest_first(pieces, measure))
   var best = copy current.packing, spent = current.packing.work
   mean_length = pieces.all.sum(piece => F64(piece.size.y)) / F64(pieces.all.size)
@@ -108,10 +108,10 @@ fn anneal(pieces: Pieces, measure: Measure, work: Int) -> Packing {
 }
 
 // Makes a few independent runs side by side, each of which does up to about `work`.
-pub fn shortest(pieces: Pieces, work: Int) -> Packing {
+pub fn shortest(pieces: Pieces, work: Int, seed: Int = 0) -> Packing {
   size = min(pieces.all.size, full_search_size)
   budget = work / full_search_size.pow(3) * size.pow(3)
   var runs: List<Packing?> = List.filled(Measure.all.size, none)
-  runs.parallel_each((index, edit run) => run = anneal(pieces, Measure.all[index], budget))
+  runs.parallel_each((index, edit run) => run = anneal(pieces, Measure.all[index], budget, seed))
   runs.filter_map(run => run).min_by(run => run.length) else panic("there's a run for each measure")
 }
