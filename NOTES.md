@@ -1,16 +1,7 @@
 # Notes
 
 ## Open questions
-- **What is the spacing across a half-drop pattern?** Mills quote it both ways. Here `across` is the
-  distance from one column of motifs to the next, so a motif comes back level after twice that.
-  Giving the doubled figure can leave seams unmatched, and the command can't tell.
-- **Can a pattern meet itself turned round?** The spec gives only spacings, so no symmetry is
-  assumed. A seam whose naps would differ once it's opened flat, such as two top edges with both
-  naps running down, is a contradiction by itself. So a box cushion whose sides all have the nap
-  running down can be matched to its top only at the front, even in a check or a stripe.
-- **Where do edges of different lengths meet?** At their middles, unless the seam gives a mark on each.
-- **Should a loop that misses by a hair be let through?** It's refused, since the spec gives no
-  tolerance. A repeat of a third of 137, written as 45.6667, never closes a loop of 137.
+None.
 
 ## Rules that must always hold
 1. The pattern meets along the stitching line of every seam, whatever the allowances are.
@@ -23,7 +14,15 @@
 8. However large the order, every seam matches, every nap is right, and no cuts overlap.
 
 ## Other rules
-- A match is exact. A loop of seams that misses by 0.0001 is a contradiction.
+- `across` is the distance from one column of motifs to the next, so in a half-drop a motif comes back
+  level after twice that. Some mills quote the doubled figure, which can leave seams unmatched, and the
+  command can't tell.
+- No symmetry is assumed, even in a check or a stripe. A seam whose naps would differ once it's opened
+  flat, such as two top edges with both naps running down, is a contradiction by itself. So a box
+  cushion whose sides all have the nap running down can be matched to its top only at the front.
+- Edges with no marks meet at their middles, even if their lengths differ.
+- A match is exact. A loop of seams that misses by 0.0001 is a contradiction, so a repeat of a third of
+  137, written as 45.6667, never closes a loop of 137.
 - More effort doesn't always give a shorter layout, since each effort is a search of its own.
 - A job of more than 60 panels is never longer than one search of it all would make it, and takes
   about four times as long as that search, even where its batches gain nothing.
