@@ -24,7 +24,7 @@ None.
 - A match is exact. A loop of seams that misses by 0.0001 is a contradiction, so a repeat of a third of
   137, written as 45.6667, never closes a loop of 137.
 - More effort doesn't always give a shorter layout, since each effort is a search of its own.
-- A job of more than 60 panels is never longer than one search of it all would make it, and takes
+- A job of more than 60 panels is never longer than one search of it all would make it, and can take
   about four times as long as that search, even where its batches gain nothing.
 - Batches follow the order of the job's panels, so mixing up the lines of different pieces of furniture
   can lengthen a large order.
