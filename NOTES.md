@@ -12,6 +12,9 @@ None.
 6. A job that can be cut is never refused.
 7. I never get a layout for a seam whose edges share no length.
 8. However large the order, every seam matches, every nap is right, and no cuts overlap.
+9. Every motif that I place lands exactly where I asked on the real roll, however large the order, with
+   every seam still matched.
+10. If that can't be done, I'm told which lines are involved, and get no layout.
 
 ## Other rules
 - `across` is the distance from one column of motifs to the next, so in a half-drop a motif comes back
@@ -28,8 +31,11 @@ None.
   about four times as long as that search, even where its batches gain nothing.
 - Batches follow the order of the job's panels, so mixing up the lines of different pieces of furniture
   can lengthen a large order.
-- Only the panels' places in the pattern relative to each other are chosen. No motif is centered, so
-  the layout can start anywhere in the repeat.
+- A motif line fixes the place in the pattern of its panel, and of all that are joined to it by seams.
+  Any other panel can lie anywhere in the repeat.
+- Placing a motif is exact, like a match. Its point may be on a finished edge, but not beyond one.
+- `motif.across` and `motif.along` may name a motif that's beyond the fabric's edge or many repeats
+  along. The list gives them as they are, and not as the nearest motif.
 - Cuts may touch, with no gap for the blade.
 - Every panel has to state its nap and its allowances, since a guess could spoil the fabric.
 - A panel's name is one word, with no `=`, `@`, `#` or control character. The picture shows U+FFFE and
@@ -39,6 +45,9 @@ None.
 - A seam whose edges share no length is a mistake in the job, whatever the naps, so it's reported
   before any contradiction. Allowances don't count toward that length, and 0.0001 is enough.
 - An edge may be in several seams, and a panel may be sewn to itself.
-- All of the contradictions between seams are reported together. Problems with the fabric's width are
-  reported once there are none of those: first the panels that are too wide by themselves, and once
-  there are none, one set of seams that pushes a panel off the fabric for each group of joined panels.
+- All of the contradictions between seams and motif lines are reported together. A motif line that
+  can't be placed along with those above it is shown with the nearest one above that it contradicts,
+  and the fewest seams between them. If either has `any`, the miss is 0 in that direction.
+- Problems with the fabric's width are reported once there are no contradictions: first the panels that
+  are too wide by themselves, and once there are none, one set of lines that pushes a panel off the
+  fabric for each group of joined panels. It has a motif line only if the seams alone would fit.
