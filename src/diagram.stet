@@ -3,9 +3,11 @@ import markup
 import ./geometry { Point, Rect, Turn }
 import ./jobs { Job, Panel }
 import ./layouts { Cut, Layout }
+import ./pattern { Repeat }
 import ./report
 
 const fabric_pixels = 800.0
+const mark_radius_pixels = 4.0
 
 table degrees(turn: Turn) -> Int {
   :upright        => 0
@@ -47,10 +49,35 @@ fn piece(panel: Panel, cut: Cut, scale: F64) -> Html {
     """
 }
 
+// Covers `area` with a tile of two columns of marks, so that the file's size doesn't depend on the
+// repeat. The tile's figures aren't rounded, since any error would add up along the roll.
+fn motif_marks(repeat: Repeat, center: Point, area: Rect, scale: F64) -> Html {
+  first = repeat.phase(center)
+  across = F64(repeat.across) * scale
+  row = F64(repeat.row_spacing()) * scale
+  drop = F64(repeat.drop()) * scale
+  (x, y) = (F64(first.x) * scale - across / 2.0, F64(first.y) * scale - row / 2.0)
+
+  // Marks that are close together shrink, or they'd hide the panels.
+  (rx, ry) = (min(across / 4.0, mark_radius_pixels), min(row / 4.0, mark_radius_pixels))
+  """
+    <pattern id="motifs" patternUnits="userSpaceOnUse" x="{x}" y="{y}" width="{2.0 * across}" height="{row + drop}" fill="#1f6fb2">
+    <ellipse cx="{across / 2.0}" cy="{row / 2.0}" rx="{rx}" ry="{ry}"/>
+    <ellipse cx="{1.5 * across}" cy="{row / 2.0 + drop}" rx="{rx}" ry="{ry}"/>
+    </pattern>
+    <g fill="url(#motifs)" fill-opacity="0.7">{outline(area, scale)}</g>
+
+    """
+}
+
 pub fn svg(job: Job, layout: Layout) -> Text {
   scale = fabric_pixels / F64(job.fabric.width)
   fabric = Rect { left: 0, top: 0, right: job.fabric.width, bottom: layout.length }
-  pieces = List.filled_by(layout.cuts.size, at => piece(job.panels[at], layout.cuts[at], scale))
+  var parts = List.filled_by(layout.cuts.size, at => piece(job.panels[at], layout.cuts[at], scale))
+  if job.fabric.motif is some(center) {
+    parts.push(motif_marks(job.fabric.repeat, center, fabric, scale))
+  }
+
   width = (fabric_pixels + 40.0).to_fixed(0)
   height = (F64(layout.length) * scale + 70.0).to_fixed(0)
   picture: Html = """
@@ -59,7 +86,7 @@ pub fn svg(job: Job, layout: Layout) -> Text {
     <text x="20" y="32" font-size="18">{report.summary(job, layout)}. The nap runs down the page.</text>
     <g transform="translate(20 50)" text-anchor="middle">
     <g fill="#c9c4b8">{outline(fabric, scale)}</g>
-    {pieces}</g>
+    {parts}</g>
     </svg>
 
     """

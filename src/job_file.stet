@@ -1,6 +1,6 @@
 // Reads a job from text. README.md describes the format.
 import unicode
-import ./geometry { Side }
+import ./geometry { Point, Side }
 import ./jobs { Allowances, Fabric, Job, Mark, Nap, Panel, Seam }
 import ./layouts { is_on_both_edges, shares_length }
 import ./lengths { Extent, Length }
@@ -78,6 +78,11 @@ spec fn is_fabric_for(words: [Str], fabric: Fabric) -> Bool {
     and gives_length(words, "across", fabric.repeat.across)
     and gives_length(words, "along", fabric.repeat.along)
     and setting(words, "repeat") == kind
+    and match fabric.motif {
+      some(center) => gives_length(words, "motif.across", center.x)
+        and gives_length(words, "motif.along", center.y)
+      none => setting(words, "motif.across") is none and setting(words, "motif.along") is none
+    }
 }
 
 fn read_fabric(words: [Str]) -> Fabric {
@@ -93,8 +98,16 @@ fn read_fabric(words: [Str]) -> Fabric {
     else => fail BadLine { message: "repeat must be straight or half-drop" }
   }
 
+  motif_across = settings.optional_length("motif.across")
+  motif_along = settings.optional_length("motif.along")
   settings.finish()
-  Fabric { width, repeat: Repeat { across, along, kind } }
+  motif: Point? = match (motif_across, motif_along) {
+    (some(x), some(y)) => Point { x, y }
+    (none, none) => none
+    else => fail BadLine { message: "give both motif.across= and motif.along=, or neither" }
+  }
+
+  Fabric { width, repeat: Repeat { across, along, kind }, motif }
 }
 
 fn read_allowance(edit settings: Settings, edge: Side, general: Length?) -> Length {

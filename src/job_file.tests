@@ -1,4 +1,4 @@
-import ./geometry { Point, Rect, Turn }
+import ./geometry { Rect, Turn }
 
 const fabric_line = "fabric width=137 across=32 along=45.5 repeat=half-drop"
 const seat_line = "panel seat width=60 height=55 nap=left allowance=1.5 allowance.top=4"
@@ -24,6 +24,15 @@ test "reads a fabric, a panel and a seam" {
   expect job.seams[0].first == Mark { panel: 0, edge: :top, distance: 250_000 }
   expect job.seams[0].second == Mark { panel: 0, edge: :bottom, distance: 6_000_000 }
   expect job.seams[0].line == 3
+}
+
+test "a fabric gives both of a motif's figures, or neither" {
+  job = read("{fabric_line} motif.along=0 motif.across=200.5\n{seat_line}")
+  expect job.fabric.motif == Point { x: 20_050_000, y: 0 }
+  expect read("{seat_line}\n{fabric_line} motif.{each("across", "along")}=1") fails Mistake {
+    line: 2,
+    message: "give both motif.across= and motif.along=, or neither",
+  }
 }
 
 test "a seam with no marks joins the middles, and lines can come in any order" {

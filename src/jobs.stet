@@ -3,7 +3,8 @@ import ./geometry { Point, Rect, Side, Turn }
 import ./lengths { Extent, Length }
 import ./pattern { Repeat }
 
-pub data Fabric { width: Extent, repeat: Repeat }
+// `motif` is the center of any one motif, measured as the cuts are.
+pub data Fabric { width: Extent, repeat: Repeat, motif: Point? = none }
 
 // The way that the nap runs on the finished panel, and the one turn that gives it.
 pub table Nap | turn: Turn {

@@ -208,3 +208,22 @@ test "the largest and the smallest numbers stay exact" with scenarios {
     expect run_command("", input: job).stdout.starts_with("Length 2000000.00015, width 1000000,")
   })
 }
+
+test "the fabric's motif figures don't change the list of a job that places no motif"
+    with scenarios {
+  job = pair.replace("half-drop", "half-drop motif.across=3 motif.along=7")
+  with_tool(() => {
+    expect run_command("", input: job) == run_command("pair.job")
+  })
+}
+
+test "the picture stays small, however many motifs it marks" with scenarios {
+  job = """
+    fabric width=1000000 across=0.0001 along=0.0001 repeat=half-drop motif.across=0 motif.along=0
+    panel a width=1000000 height=1000000 nap=down allowance=0
+    """
+  with_tool(() => {
+    picture = run_command("--svg", input: job).stdout
+    expect picture.contains("url(#motifs)") and picture.size < 2000
+  })
+}

@@ -15,6 +15,9 @@ pub fn Repeat.drop(self) -> Int {
   }
 }
 
+// The distance from one row of motifs to the next. In a half-drop, a row has every other column.
+pub fn Repeat.row_spacing(self) -> Int { @along - @drop() }
+
 // Returns the place in the first repeat that shows the same part of the pattern as `point`.
 pub fn Repeat.phase(self, point: Point) -> Point {
   column = point.x.floor_div(@across)

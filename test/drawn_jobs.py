@@ -125,6 +125,7 @@ class Job:
         self.kind = rng.choice(["straight", "half-drop"])
         self.panels = [Panel(f"p{i}", rng) for i in range(count)]
         self.seams = []
+        self.center = None
         for at, panel in list(enumerate(self.panels))[1:]:
             if rng.random() < 0.8:
                 other = self.panels[rng.randrange(max(0, at - 5), at)]
@@ -187,9 +188,17 @@ class Job:
         self.sew_on(first, Mark(panel, near, start), rng)
         self.seams.append(Seam(rng.sample([Mark(panel, far, start + slant), last], 2), closes_loop=True))
 
+    def with_center(self, seed):
+        """Says where one motif is, which may be well beyond the first repeat."""
+        rng = random.Random(seed)
+        self.center = tuple(Fraction(rng.randint(0, 3000), 16) for _ in range(2))
+        return self
+
     def line(self):
-        repeat = f"across={written(self.across)} along={written(self.along)} repeat={self.kind}"
-        return f"fabric width={written(self.width)} {repeat}"
+        pattern = f"across={written(self.across)} along={written(self.along)} repeat={self.kind}"
+        if self.center:
+            pattern += f" motif.across={written(self.center[0])} motif.along={written(self.center[1])}"
+        return f"fabric width={written(self.width)} {pattern}"
 
     def text(self):
         return "\n".join(statement.line() for statement in self.statements)

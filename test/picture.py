@@ -29,6 +29,26 @@ def stitching_box(panel, cut):
     return (min(xs), min(ys), max(xs) - min(xs), max(ys) - min(ys))
 
 
+def check_marks(job, tile, cover, scale):
+    """The tile has to repeat as the pattern does, and hold a whole mark for each of its motifs."""
+    assert tile.tag == SVG + "pattern" and tile.get("patternUnits") == "userSpaceOnUse"
+    assert cover.get("fill") == f"url(#{tile.get('id')})"
+
+    def lengths(element, *names):
+        """These are exact to well within the last place that can be written, so they can't drift."""
+        return [round(Fraction(element.get(name)) / scale, 8) for name in names]
+
+    x, y, width, length = lengths(tile, "x", "y", "width", "height")
+    assert job.same_pattern((width, 0), (0, 0)) and job.same_pattern((0, length), (0, 0))
+    centers = set()
+    for mark in tile:
+        cx, cy, rx, ry = lengths(mark, "cx", "cy", "rx", "ry")
+        assert job.same_pattern((x + cx, y + cy), job.center)
+        assert 0 < rx <= cx <= width - rx and 0 < ry <= cy <= length - ry
+        centers.add((cx, cy))
+    assert len(centers) * job.across * job.along == width * length
+
+
 def compare(job, effort):
     printed = cutting_list(job.text(), f"--effort={effort}")
     page = ElementTree.fromstring(output(job.text(), f"--effort={effort}", "--svg"))
@@ -50,6 +70,12 @@ def compare(job, effort):
     assert 0 <= left and left + box(fabric)[2] <= page_width
     assert Fraction(title.get("y")) < top and top + box(fabric)[3] <= page_height
 
+    # The motifs' marks come last, so that the panels don't hide them.
+    if job.center:
+        *parts, tile, cover = parts
+        assert box(cover) == box(fabric)
+        check_marks(job, tile, cover, scale)
+
     # Each panel has its cut, then its stitching lines, then its name.
     assert len(parts) == 3 * len(job.panels)
     drawn = {parts[at + 2].text: parts[at : at + 3] for at in range(0, len(parts), 3)}
@@ -70,4 +96,5 @@ def compare(job, effort):
 for seed in range(20):
     print("seed", seed)
     compare(Job(seed, 1 + seed), effort=seed % 2)
+    compare(Job(seed, 1 + seed).with_center(seed), effort=0)
 compare(Job(0, 1_000), effort=0)
