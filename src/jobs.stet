@@ -1,7 +1,7 @@
-// What the upholsterer asks for: a fabric, panels and the seams that join them.
+// What the upholsterer asks for: a fabric, panels, the seams that join them and where motifs go.
 import ./geometry { Point, Rect, Side, Turn }
 import ./lengths { Extent, Length }
-import ./pattern { Repeat }
+import ./pattern { Repeat, Target }
 
 // `motif` is the center of any one motif, measured as the cuts are.
 pub data Fabric { width: Extent, repeat: Repeat, motif: Point? = none }
@@ -26,10 +26,20 @@ pub data Mark { panel: Size, edge: Side, distance: Length }
 // Two edges that are sewn so that their marks meet. Messages name a seam by its line and its text.
 pub data Seam { first: Mark, second: Mark, line: Size, text: Text }
 
-pub data Job { fabric: Fabric, panels: List<Panel>, seams: List<Seam> }
+// A motif line. It wants a motif's center this far from the panel's finished left and top edges,
+// where none stands for any distance.
+pub data Motif { panel: Size, left: Length?, top: Length?, line: Size, text: Text }
+  where left is not none or top is not none
+
+pub data Job { fabric: Fabric, panels: List<Panel>, seams: List<Seam>, motifs: List<Motif> = [] }
   where every seam in seams {
     seam.first.panel < panels.size and seam.second.panel < panels.size
-  }
+  },
+    every motif in motifs { motif.panel < panels.size and fabric.motif is not none }
+
+// Where a motif line wants its panel: with the corner of the cut on this kind of target, counting
+// from `corner` as if that were a motif's center.
+pub data Pin { target: Target, corner: Point }
 
 pub fn Panel.edge_length(self, edge: Side) -> Extent {
   match edge {
@@ -57,8 +67,29 @@ pub fn Panel.mark_in_cut(self, mark: Mark) -> Point {
     :left => Point { x: 0, y: mark.distance }
   }
 
+  @point_in_cut(finished)
+}
+
+fn Panel.point_in_cut(self, finished: Point) -> Point {
   upright = finished.plus(Point { x: @allowances.left, y: @allowances.top })
   @nap.turn.point(upright, @upright_cut_size())
+}
+
+pub fn Job.pin(self, motif: Motif) -> Pin {
+  panel = @panels[motif.panel]
+  center = @fabric.motif else panic("a job with a motif line says where the motifs are")
+
+  // On a panel that lies sideways, the up-and-down line runs across the fabric.
+  is_sideways = panel.nap is :left | :right
+  target: Target = match (motif.left, motif.top) {
+    (some(_), some(_)) => :center
+    (some(_), none) => if is_sideways { :row } else { :column }
+    (none, _) => if is_sideways { :column } else { :row }
+  }
+
+  // Any point of a line will do.
+  point = panel.point_in_cut(Point { x: motif.left else 0, y: motif.top else 0 })
+  Pin { target, corner: center.minus(point) }
 }
 
 // The four stitching lines, measured in the same way.

@@ -1,6 +1,6 @@
 // A layout, the rules that it has to follow, and the check that it does.
 import ./geometry { Point, Rect, Side, Turn, opposite }
-import ./jobs { Job, Mark, Panel, Seam }
+import ./jobs { Job, Mark, Motif, Panel, Seam }
 import ./pattern { repeats_after }
 
 // `area` is the outline to cut, with the allowances inside it.
@@ -47,6 +47,17 @@ spec fn are_apart(a: Rect, b: Rect) -> Bool {
   a.right <= b.left or b.right <= a.left or a.bottom <= b.top or b.bottom <= a.top
 }
 
+// Returns the point of the fabric that's this far from a panel's finished left and top edges.
+spec fn on_fabric(panel: Panel, cut: Cut, right: Int, down: Int) -> (Int, Int) {
+  (x, y) = turned(cut.turn, panel.allowances.left + right, panel.allowances.top + down)
+  match cut.turn {
+    :upright => (cut.area.left + x, cut.area.top + y)
+    :quarter => (cut.area.right + x, cut.area.top + y)
+    :half => (cut.area.right + x, cut.area.bottom + y)
+    :three_quarters => (cut.area.left + x, cut.area.bottom + y)
+  }
+}
+
 // Returns the point of the fabric that's on a stitching line, `step` clockwise from its mark.
 spec fn stitch(panel: Panel, cut: Cut, mark: Mark, step: Int) -> (Int, Int) {
   (right, down) = match mark.edge {
@@ -56,13 +67,7 @@ spec fn stitch(panel: Panel, cut: Cut, mark: Mark, step: Int) -> (Int, Int) {
     :left => (0, mark.distance - step)
   }
 
-  (x, y) = turned(cut.turn, panel.allowances.left + right, panel.allowances.top + down)
-  match cut.turn {
-    :upright => (cut.area.left + x, cut.area.top + y)
-    :quarter => (cut.area.right + x, cut.area.top + y)
-    :half => (cut.area.right + x, cut.area.bottom + y)
-    :three_quarters => (cut.area.left + x, cut.area.bottom + y)
-  }
+  on_fabric(panel, cut, right, down)
 }
 
 // Seen from the face, a seam runs clockwise round one of its panels and the other way round the
@@ -118,6 +123,19 @@ pub spec fn seam_is_right(job: Job, cuts: [Cut], seam: Seam) -> Bool {
   pattern_meets(job, cuts, seam) and pattern_carries_on(cuts, seam)
 }
 
+// There's a motif's center at the point that was asked for, if `any` is taken to be `distance`.
+spec fn has_center(job: Job, cut: Cut, motif: Motif, distance: Int) -> Bool {
+  center = job.fabric.motif else return false
+  left = if motif.left is some(given) { Int(given) } else { distance }
+  top = if motif.top is some(given) { Int(given) } else { distance }
+  (x, y) = on_fabric(job.panels[motif.panel], cut, left, top)
+  repeats_after(job.fabric.repeat, x - center.x, y - center.y)
+}
+
+pub spec fn motif_is_right(job: Job, cuts: [Cut], motif: Motif) -> Bool {
+  any distance: Int { has_center(job, cuts[motif.panel], motif, distance) }
+}
+
 // Each panel has one cut, with its size and its nap, wherever that lies.
 pub spec fn panels_are_right(job: Job, cuts: [Cut]) -> Bool {
   cuts.size == job.panels.size and every i, cut in cuts {
@@ -133,6 +151,7 @@ pub spec fn follows_rules(job: Job, layout: Layout) -> Bool {
       every j in 0..i { are_apart(cuts[i].area, cuts[j].area) }
     }
     and every seam in job.seams { seam_is_right(job, cuts, seam) }
+    and every motif in job.motifs { motif_is_right(job, cuts, motif) }
 }
 
 fn is_cut_for(panel: Panel, cut: Cut) -> Bool {
@@ -153,6 +172,14 @@ fn is_matched(job: Job, cuts: [Cut], seam: Seam) -> Bool {
     and job.fabric.repeat.lines_up(a.minus(b))
 }
 
+fn is_placed(job: Job, cuts: [Cut], motif: Motif) -> Bool {
+  require cuts.size == job.panels.size, motif.panel < cuts.size
+  claim if panels_are_right(job, cuts) { result == motif_is_right(job, cuts, motif) }
+
+  pin = job.pin(motif)
+  job.fabric.repeat.hits(pin.target, cuts[motif.panel].area.corner().minus(pin.corner))
+}
+
 pub fn is_sound(job: Job, layout: Layout) -> Bool {
   claim result == follows_rules(job, layout)
 
@@ -165,4 +192,5 @@ pub fn is_sound(job: Job, layout: Layout) -> Bool {
   }
 
   job.seams.all(seam => is_matched(job, cuts, seam))
+    and job.motifs.all(motif => is_placed(job, cuts, motif))
 }

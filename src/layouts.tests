@@ -1,5 +1,5 @@
 import ./job_file
-import ./lengths { ticks_per_unit }
+import ./lengths { Length, ticks_per_unit }
 
 // The cuts are 22 by 22 and 26 by 26.
 const pair = """
@@ -47,4 +47,30 @@ test "a panel is refused if it's turned, the wrong size or missing" {
 
 test "marks that line up aren't enough if the pattern runs opposite ways" {
   expect not accepts(square(38, 0, 26), job: pair.replace("b.left", "b.right"))
+}
+
+// Returns true if a cut at (x, y) suits a motif line. One motif is centered at (20, 30).
+fn places(nap: Str, left: Int?, top: Int?, x: Int, y: Int) -> Bool {
+  plain = job_file.read("""
+    fabric width=99 across=10 along=8 repeat=half-drop motif.across=20 motif.along=30
+    panel a width=20 height=20 nap={nap} allowance=1 allowance.left=3 allowance.bottom=3
+    """)
+  motif = Motif { panel: 0, left: left.map(ticks), top: top.map(ticks), line: 3, text: "" }
+  cut = square(x, y, 24, plain.panels[0].nap.turn)
+  is_sound(Job { ..plain, motifs: [motif] }, Layout { cuts: [cut], length: ticks(99) })
+}
+
+fn ticks(units: Int) -> Length { units * ticks_per_unit }
+
+test "a motif is measured from the finished edges, with the panel's own top at the top" {
+  (nap, x, y) = each(("down", 15, 23), ("up", 1, 13), ("right", 3, 25), ("left", 13, 11))
+  expect places(nap, 2, 6, x, y) and places(nap, 2, 6, x + 10, y + 4)
+  expect not places(nap, 2, 6, x + 10, y) and not places(nap, 2, 6, x + 1, y)
+}
+
+test "a line through motifs leaves its panel free to slide along that line" {
+  expect places("down", 2, none, 15, 1) and not places("down", 2, none, 16, 23)
+  expect places("down", none, 6, 1, 27) and not places("down", none, 6, 15, 24)
+  expect places("left", 2, none, 1, 15) and not places("left", 2, none, 13, 12)
+  expect places("left", none, 6, 13, 1) and not places("left", none, 6, 14, 11)
 }

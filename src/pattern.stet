@@ -59,6 +59,28 @@ pub fn Repeat.lines_up(self, shift: Point) -> Bool {
   @phase(shift) == Point { x: 0, y: 0 }
 }
 
+// What a point has to be on: a motif's center, or anywhere in a column or a row of them.
+pub type Target = center | column | row
+
+// The point (x, y) beyond one motif's center is on such a target.
+pub spec fn is_on(repeat: Repeat, target: Target, x: Int, y: Int) -> Bool {
+  match target {
+    :center => repeats_after(repeat, x, y)
+    :column => any other_y: Int { repeats_after(repeat, x, other_y) }
+    :row => any other_x: Int { repeats_after(repeat, other_x, y) }
+  }
+}
+
+pub fn Repeat.hits(self, target: Target, shift: Point) -> Bool {
+  claim result == is_on(self, target, shift.x, shift.y)
+
+  match target {
+    :center => @lines_up(shift)
+    :column => shift.x.floor_mod(@across) == 0
+    :row => shift.y.floor_mod(@row_spacing()) == 0
+  }
+}
+
 proof fn phase_is_a_shift_away(repeat: Repeat, point: Point) {
   claim repeats_after(repeat, point.x - repeat.phase(point).x, point.y - repeat.phase(point).y)
 
@@ -94,6 +116,14 @@ test "a half-drop shifts every other column by half a repeat" {
   repeat = Repeat { across: 10, along: 8, kind: :half_drop }
   expect repeat.phase(Point { x: each(-17, 3, 23), y: 1 }) == Point { x: 3, y: 1 }
   expect repeat.phase(Point { x: each(-7, 13, 33), y: 1 }) == Point { x: 3, y: 5 }
+}
+
+test "a half-drop has a row every half repeat" {
+  repeat = Repeat { across: 10, along: 8, kind: each(Kind.all) }
+  expect repeat.hits(:row, Point { x: 3, y: each(-8, 0, 16) })
+  expect repeat.hits(:row, Point { x: 0, y: each(-4, 12) }) == (repeat.kind is :half_drop)
+  expect repeat.hits(:column, Point { x: each(-10, 20), y: 3 })
+  expect not repeat.hits(each(Target.all), Point { x: 5, y: 2 })
 }
 
 test "a miss is measured to the nearest motif" {
