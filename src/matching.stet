@@ -1,15 +1,18 @@
-// Works out where in the pattern each panel has to be cut, or which seams make that impossible.
+// Works out where in the pattern each panel has to be cut, or which lines make that impossible.
 //
 // A seam fixes one panel's place in the pattern once the other's is known. So panels that are
-// linked by seams form a group, which can only slide over the pattern as a whole.
+// linked by seams form a group, which can only slide over the pattern as a whole. A motif line on
+// any of them pins the group down, in one direction or in both.
 import graph { Network, UnionFind }
 import ./conflicts { Conflict, NoLayout }
 import ./geometry { Point, opposite }
-import ./jobs { Job, Mark, Seam }
+import ./jobs { Job, Mark, Pin, Seam }
+import ./pattern { Repeat, in_common }
 
 // `groups` lists each group's panels. A panel's phase is the place in the pattern of its cut's top
-// left corner, measured from that of the first panel in its group.
-pub data Matches { groups: List<List<Size>>, phases: List<Point> }
+// left corner, measured from that of the first panel in its group. `pins` has where each
+// group's motif lines want that first panel, with at most one pin for each kind of target.
+pub data Matches { groups: List<List<Size>>, phases: List<Point>, pins: List<List<Pin>> }
 
 // Some of a job's seams, as a graph whose nodes are the panels.
 pub type Links { seams: List<Size>, network: Network, costs: List<u32> }
@@ -25,6 +28,39 @@ pub fn Links.new(job: Job, seams: [Size]) -> Links {
 pub fn Links.chain(self, from: Size, to: Size) -> List<Size> {
   path = @network.shortest_path(from, to, @costs) else panic("the panels are in one group")
   path.edges.map(edge => @seams[edge])
+}
+
+// Some seams that lead from one panel to another, in order.
+pub data Route { from: Size, seams: List<Size>, to: Size }
+
+// Returns the shortest route from a panel that `is_wanted` to any of `ends`. There has to be one.
+pub fn Links.nearest(self, ends: [Size], is_wanted: fn(Size) -> Bool) -> Route {
+  if ends.first_where(is_wanted) is some(end) { return Route { from: end, seams: [], to: end } }
+
+  // This has the seam that each panel was reached by, and the panel on its other side.
+  var steps = Map<Size, (Size, Size)?>(), reached = copy ends, visited = 0
+  for end in ends { steps[end] = none }
+  while reached.get(visited) is some(panel) {
+    visited += 1
+    for index, neighbor in @network.successors(panel) {
+      if steps.has(neighbor) { continue }
+      steps[neighbor] = (@seams[@network.out_edges(panel)[index]], panel)
+      if is_wanted(neighbor) { return retrace(steps, neighbor) }
+      reached.push(neighbor)
+    }
+  }
+
+  panic("a panel that's wanted is in the group")
+}
+
+fn retrace(steps: Map<Size, (Size, Size)?>, from: Size) -> Route {
+  var route = Route { from, seams: [], to: from }
+  while steps[route.to] is some((seam, panel)) {
+    route.seams.push(seam)
+    route.to = panel
+  }
+
+  route
 }
 
 fn facing(job: Job, mark: Mark) -> geometry.Side { job.panels[mark.panel].nap.turn.side(mark.edge) }
@@ -72,12 +108,64 @@ fn spread_phases(job: Job, forest: Links) -> Matches {
     groups.push(members)
   }
 
-  Matches { groups, phases }
+  Matches { groups, phases, pins: List.filled(groups.size, []) }
 }
 
-// Fails with a conflict for each seam that can't be matched along with the seams before it, so the
-// rest would agree if the last seam of every conflict were left out.
-pub fn match_seams(job: Job) -> Matches {
+// Returns how far two pins on one panel miss each other, or none if it can suit both.
+fn miss_between(repeat: Repeat, a: Pin, b: Pin) -> Point? {
+  target = try in_common(a.target, b.target)
+  gap = a.corner.minus(b.corner)
+  if repeat.hits(target, gap) { none } else { repeat.miss_of(target, gap) }
+}
+
+// Pins each group, and returns a conflict for each motif line that can't be placed along with those
+// before it. Pins that agree in pairs all agree, so a conflict never needs a third motif line.
+fn pin_groups(job: Job, edit matches: Matches, links: Links) -> List<Conflict> {
+  var group_of = List.filled(job.panels.size, Size(0))
+  for group, members in matches.groups {
+    for member in members { group_of[member] = group }
+  }
+
+  pins = job.motifs.map(motif => {
+    pin = job.pin(motif)
+    Pin { ..pin, corner: pin.corner.minus(matches.phases[motif.panel]) }
+  })
+
+  var conflicts = List<Conflict>(), earlier = List.filled(job.panels.size, List<Size>())
+  for at, motif in job.motifs {
+    pin = pins[at]
+    edit kept = matches.pins[group_of[motif.panel]]
+    if kept.any(other => miss_between(job.fabric.repeat, other, pin) is not none) {
+      route = links.nearest([motif.panel], panel => {
+        first_missed(job.fabric.repeat, pins, earlier[panel], pin) is not none
+      })
+
+      (other, miss) = first_missed(job.fabric.repeat, pins, earlier[route.from], pin)
+        else panic("the route starts at such a line")
+      conflicts.push(:clash(other, route.seams, at, miss))
+    } else if not kept.any(other => other.target == pin.target) {
+      kept.push(pin)
+    }
+
+    earlier[motif.panel].push(at)
+  }
+
+  conflicts
+}
+
+// Returns the first of these motif lines that disagrees with `pin`, and how far it misses.
+fn first_missed(repeat: Repeat, pins: [Pin], motifs: [Size], pin: Pin) -> (Size, Point)? {
+  for at in motifs {
+    if miss_between(repeat, pins[at], pin) is some(miss) { return (at, miss) }
+  }
+
+  none
+}
+
+// Fails with a conflict for each seam that can't be matched along with the seams before it, and
+// likewise for motif lines. So the rest would agree if the last line of every conflict were left
+// out.
+pub fn match_pattern(job: Job) -> Matches {
   var joined = UnionFind.new(), forest = List<Size>()
   for at, seam in job.seams {
     if faces_one_way(job, seam) and joined.union(seam.first.panel, seam.second.panel) {
@@ -85,7 +173,7 @@ pub fn match_seams(job: Job) -> Matches {
     }
   }
 
-  matches = spread_phases(job, Links(job, forest))
+  var matches = spread_phases(job, Links(job, forest))
   var conflicts = List<Conflict>(), agreed = List<Size>(), broken = List<(Size, Point)>()
   for at, seam in job.seams {
     wanted = matches.phases[seam.first.panel].plus(shift_across(job, seam))
@@ -106,6 +194,7 @@ pub fn match_seams(job: Job) -> Matches {
     conflicts.push(:open_loop(seams, job.fabric.repeat.miss(gap)))
   }
 
+  conflicts.append(pin_groups(job, edit matches, links))
   if not conflicts.is_empty() { fail NoLayout { conflicts } }
   matches
 }

@@ -20,49 +20,50 @@ fn box(repeat: Str, last_width: Int, more: Str) -> Job {
 }
 
 test "phases follow the stitching lines, whichever way a seam is written" {
-  matches = match_seams(box("straight", 30, ""))
+  matches = match_pattern(box("straight", 30, ""))
   expect matches.groups == [[0, 1, 2, 3], [4]]
   expect matches.phases == [units(0, 0), units(8, 14), units(0, 0), units(10, 0), units(0, 0)]
-  expect match_seams(box("half-drop", 30, "")).phases[..4]
+  expect match_pattern(box("half-drop", 30, "")).phases[..4]
     == [units(0, 0), units(8, 6), units(0, 8), units(10, 0)]
 }
 
 test "a loop closes only after a whole number of repeats" {
-  expect match_seams(box(each("straight", "half-drop"), 30, "seam d.right a.left")).groups.size == 2
-  expect match_seams(box("straight", 33, "seam d.right a.left")) fails NoLayout {
+  expect match_pattern(box(each("straight", "half-drop"), 30, "seam d.right a.left")).groups.size
+    == 2
+  expect match_pattern(box("straight", 33, "seam d.right a.left")) fails NoLayout {
     conflicts: [:open_loop([0, 1, 2, 3], units(3, 0))],
   }
 }
 
 test "a half-drop loop needs an even number of columns" {
-  expect match_seams(box("straight", 50, "seam d.right a.left")).groups.size == 2
-  expect match_seams(box("half-drop", 50, "seam d.right a.left")) fails NoLayout {
+  expect match_pattern(box("straight", 50, "seam d.right a.left")).groups.size == 2
+  expect match_pattern(box("half-drop", 50, "seam d.right a.left")) fails NoLayout {
     conflicts: [:open_loop([0, 1, 2, 3], units(0, 8))],
   }
 }
 
 test "a conflict leaves out the seams that aren't involved" {
-  expect match_seams(box("straight", 30, "seam b.right@0 c.left@2")) fails NoLayout {
+  expect match_pattern(box("straight", 30, "seam b.right@0 c.left@2")) fails NoLayout {
     conflicts: [:open_loop([1, 3], units(0, 2))],
   }
 }
 
 test "a panel can be sewn to itself" {
-  expect match_seams(box("straight", 40, "seam d.right d.left")).groups.size == 2
-  expect match_seams(box("straight", 30, "seam d.right d.left")) fails NoLayout {
+  expect match_pattern(box("straight", 40, "seam d.right d.left")).groups.size == 2
+  expect match_pattern(box("straight", 30, "seam d.right d.left")) fails NoLayout {
     conflicts: [:open_loop([3], units(10, 0))],
   }
 }
 
 test "the nap has to carry on over a seam" {
-  expect match_seams(box("straight", 30, "seam lid.top a.top")).groups.size == 1
-  expect match_seams(
+  expect match_pattern(box("straight", 30, "seam lid.top a.top")).groups.size == 1
+  expect match_pattern(
     box("straight", 30, each("seam lid.bottom a.top", "seam a.top c.top"))
   ) fails NoLayout { conflicts: [:turned(3)] }
 }
 
 test "every conflict is reported at once" {
-  expect match_seams(
+  expect match_pattern(
     box("straight", 30, "seam a.right a.left\nseam lid.left a.top")
   ) fails NoLayout { conflicts: [:turned(4), :open_loop([3], units(10, 0))] }
 }

@@ -81,6 +81,28 @@ pub fn Repeat.hits(self, target: Target, shift: Point) -> Bool {
   }
 }
 
+// Two points that are on these kinds of target are always a step apart that's on the result. A
+// column crosses every row, so those two say nothing about each other.
+pub table in_common(a: Target, b: Target) -> Target? {
+  :center            | :center            => :center
+  :center or :column | :center or :column => :column
+  :center or :row    | :center or :row    => :row
+  _                  | _                  => none
+}
+
+// Returns how far `shift` is, across and along, from the nearest target of this kind.
+pub fn Repeat.miss_of(self, target: Target, shift: Point) -> Point {
+  match target {
+    :center => @miss(shift)
+    :column => Point { x: distance_to_multiple(shift.x, @across), y: 0 }
+    :row => Point { x: 0, y: distance_to_multiple(shift.y, @row_spacing()) }
+  }
+}
+
+fn distance_to_multiple(number: Int, step: Int) -> Int {
+  min(number.floor_mod(step), (-number).floor_mod(step))
+}
+
 proof fn phase_is_a_shift_away(repeat: Repeat, point: Point) {
   claim repeats_after(repeat, point.x - repeat.phase(point).x, point.y - repeat.phase(point).y)
 
@@ -130,6 +152,8 @@ test "a miss is measured to the nearest motif" {
   repeat = Repeat { across: 10, along: 8, kind: :half_drop }
   expect repeat.miss(Point { x: 21, y: 7 }) == Point { x: 1, y: 1 }
   expect repeat.miss(Point { x: 8, y: 4 }) == Point { x: 2, y: 0 }
+  expect repeat.miss_of(:column, Point { x: each(-3, 3, 17), y: 1 }) == Point { x: 3, y: 0 }
+  expect repeat.miss_of(:row, Point { x: 3, y: each(-1, 3, 5) }) == Point { x: 0, y: 1 }
 }
 
 test "a miss is the way to some motif, and no motif is nearer" {

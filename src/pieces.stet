@@ -82,7 +82,7 @@ fn crowding(panels: [Size], links: Links) -> Conflict {
 
 // Fails with NoLayout if the job can't be cut from any length of this fabric.
 pub fn Pieces.new(job: Job) -> Pieces {
-  matches = matching.match_seams(job)
+  matches = matching.match_pattern(job)
   var all = List.filled_by(job.panels.size, at => Piece {
     size: job.panels[at].cut_size(),
     group: 0,

@@ -1,7 +1,8 @@
 import random
 import ./conflicts { Conflict, NoLayout }
 import ./geometry { Point, Side }
-import ./jobs { Allowances, Fabric, Mark, Nap, Panel, Seam }
+import ./jobs { Allowances, Fabric, Mark, Motif, Nap, Panel, Seam }
+import ./matching
 import ./pattern { Repeat }
 
 fn tiny_panel(edit rng: random.Rng, name: Str) -> Panel {
@@ -46,11 +47,29 @@ fn tiny_job(seed: Int, max_panels: Int = 4) -> Job {
   Job { fabric: Fabric { width: rng.between(5, 7), repeat }, panels, seams }
 }
 
+fn with_tiny_motifs(job: Job, seed: Int) -> Job {
+  var rng = random.stream(seed, 1), motifs = List<Motif>()
+  center = Point { x: rng.below(12), y: rng.below(12) }
+  for line in 0..rng.between(1, job.panels.size + 1) {
+    panel = rng.below(job.panels.size)
+    left = rng.between(0, job.panels[panel].width)
+    top = rng.between(0, job.panels[panel].height)
+    motifs.push(match rng.below(3) {
+      0 => Motif { panel, left, top, line, text: "" }
+      1 => Motif { panel, left, top: none, line, text: "" }
+      else => Motif { panel, left: none, top, line, text: "" }
+    })
+  }
+
+  Job { ..job, fabric: Fabric { ..job.fabric, motif: center }, motifs }
+}
+
 // Gives each panel its own band of the roll, and tries it everywhere in one repeat of that band.
 fn can_finish(job: Job, cuts: [Cut]) -> Bool {
   panel = job.panels.get(cuts.size) else return true
   seams = job.seams.filter(seam => max(seam.first.panel, seam.second.panel) <= cuts.size)
-  so_far = Job { fabric: job.fabric, panels: job.panels[..cuts.size + 1], seams }
+  motifs = job.motifs.filter(motif => motif.panel <= cuts.size)
+  so_far = Job { fabric: job.fabric, panels: job.panels[..cuts.size + 1], seams, motifs }
   for x in 0..job.fabric.width {
     for y in 0..job.fabric.repeat.along {
       area = Rect.at(Point { x, y: 100 * cuts.size + y }, panel.cut_size())
@@ -64,16 +83,17 @@ fn can_finish(job: Job, cuts: [Cut]) -> Bool {
 
 fn can_be_cut(job: Job) -> Bool { can_finish(job, []) }
 
-fn with_only(job: Job, seams: [Size]) -> Job {
-  Job { ..job, seams: seams.map(at => job.seams[at]) }
+fn with_only(job: Job, seams: [Size], motifs: [Size] = []) -> Job {
+  Job { ..job, seams: seams.map(at => job.seams[at]), motifs: motifs.map(at => job.motifs[at]) }
 }
 
-// On this fabric, only seams that contradict can stop a tiny job.
+// On this fabric, only lines that contradict can stop a tiny job.
 fn widened(job: Job) -> Job {
   Job { ..job, fabric: Fabric { ..job.fabric, width: 6 + 2 * job.fabric.repeat.across } }
 }
 
-// The seams that are named have to be impossible by themselves. A loop has to need all of its own.
+// The lines that are named have to be impossible by themselves. A contradiction has to need them
+// all.
 fn check_conflict(job: Job, conflict: Conflict) {
   wide = widened(job)
   match conflict {
@@ -84,7 +104,15 @@ fn check_conflict(job: Job, conflict: Conflict) {
         expect can_be_cut(with_only(wide, seams.filter(at => at != spared)))
       }
     }
-    :too_wide(panel) => expect not can_be_cut(Job { ..job, panels: [job.panels[panel]], seams: [] })
+    :clash(first, seams, second, _) => {
+      expect not can_be_cut(with_only(wide, seams, [first, second]))
+      for kept in [first, second] { expect can_be_cut(with_only(wide, seams, [kept])) }
+      for spared in seams {
+        expect can_be_cut(with_only(wide, seams.filter(at => at != spared), [first, second]))
+      }
+    }
+    :too_wide(panel) =>
+      expect not can_be_cut(Job { fabric: job.fabric, panels: [job.panels[panel]], seams: [] })
     :crowded(seams, _) => {
       expect not can_be_cut(with_only(job, seams))
       expect can_be_cut(wide)
@@ -97,7 +125,7 @@ fn check_all_are_named(job: Job, refusal: NoLayout) {
   blamed = refusal.conflicts.filter_map(conflict => match conflict {
     :turned(seam) => some(seam)
     :open_loop(seams, _) => seams.last()
-    :too_wide(_) | :crowded(_, _) => none
+    :clash(_, _, _, _) | :too_wide(_) | :crowded(_, _) => none
   })
 
   rest = List.filled_by(job.seams.size, at => Size(at)).filter(at => not blamed.has(at))
@@ -112,6 +140,7 @@ fn check_against_every_position(job: Job) -> Text {
     return match refusal.conflicts[0] {
       :turned(_) => "turned"
       :open_loop(_, _) => "open loop"
+      :clash(_, _, _, _) => "clash"
       :too_wide(_) => "too wide"
       :crowded(_, _) => "crowded"
     }
@@ -124,6 +153,17 @@ fn check_against_every_position(job: Job) -> Text {
 
 test "a job is cut, or else no position at all suits the seams that are named" (seed: Int) {
   _ = check_against_every_position(tiny_job(seed))
+}
+
+test "motif lines are only said to contradict if no position at all suits them" (seed: Int) {
+  job = with_tiny_motifs(tiny_job(seed), seed)
+  _ = matching.match_pattern(job) catch refusal {
+    for conflict in refusal.conflicts { check_conflict(job, conflict) }
+    expect refusals.is_justified(job, refusal)
+    return
+  }
+
+  expect can_be_cut(widened(job))
 }
 
 test "the tiny jobs reach every kind of answer" {

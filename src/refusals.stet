@@ -2,10 +2,10 @@
 import ./conflicts { Conflict, NoLayout }
 import ./geometry { Point }
 import ./jobs { Job }
-import ./layouts { Cut, Layout, follows_rules }
+import ./layouts { Cut, Layout, follows_rules, motif_is_right }
 import ./matching { faces_one_way, shift_across }
 import ./offsets { forced_offsets, is_forced, lies_at, matches_seams }
-import ./pattern
+import ./pattern { in_common }
 
 part proofs/refusals
 
@@ -17,11 +17,19 @@ spec fn fit_together(job: Job, cuts: [Cut], seams: [Size], panels: [Size]) -> Bo
   matches_seams(job, cuts, seams) and every panel in panels { is_within_width(job, cuts, panel) }
 }
 
-// These cuts do what the conflict says can't be done with the seams and panels that it names.
+spec fn places(job: Job, cuts: [Cut], motif: Size) -> Bool {
+  if job.motifs.get(motif) is some(line) and line.panel < cuts.size {
+    motif_is_right(job, cuts, line)
+  }
+}
+
+// These cuts do what the conflict says can't be done with the lines and panels that it names.
 spec fn gets_round(job: Job, cuts: [Cut], conflict: Conflict) -> Bool {
   match conflict {
     :turned(seam) => matches_seams(job, cuts, [seam])
     :open_loop(seams, _) => matches_seams(job, cuts, seams)
+    :clash(first, seams, second, _) =>
+      matches_seams(job, cuts, seams) and places(job, cuts, first) and places(job, cuts, second)
     :too_wide(panel) => fit_together(job, cuts, [], [panel])
     :crowded(seams, panels) => fit_together(job, cuts, seams, panels)
   }
@@ -53,6 +61,22 @@ fn has_open_loop(job: Job, seams: [Size]) -> Bool {
   false
 }
 
+fn motifs_clash(job: Job, first: Size, seams: [Size], second: Size) -> Bool {
+  claim if result {
+    every cuts: List<Cut> {
+      not (matches_seams(job, cuts, seams)
+        and places(job, cuts, first)
+        and places(job, cuts, second))
+    }
+  }
+
+  (from, to) = (job.motifs[first], job.motifs[second])
+  offset = forced_offsets(job, seams, from.panel).get(to.panel) else return false
+  (a, b) = (job.pin(from), job.pin(to))
+  target = in_common(a.target, b.target) else return false
+  not job.fabric.repeat.hits(target, a.corner.plus(offset).minus(b.corner))
+}
+
 // Some panel has to be the leftmost. Each is tried there, and has to push one off the far side.
 fn is_crowded(job: Job, seams: [Size], panels: [Size]) -> Bool {
   claim if result {
@@ -82,6 +106,7 @@ fn is_confirmed(job: Job, conflict: Conflict) -> Bool {
   match conflict {
     :turned(seam) => not faces_one_way(job, job.seams[seam])
     :open_loop(seams, _) => has_open_loop(job, seams)
+    :clash(first, seams, second, _) => motifs_clash(job, first, seams, second)
     :too_wide(panel) => job.panels[panel].cut_size().x > job.fabric.width
     :crowded(seams, panels) => is_crowded(job, seams, panels)
   }

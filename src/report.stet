@@ -1,7 +1,7 @@
 // The words that the upholsterer reads: a cutting list, or why there isn't one.
 import unicode
 import ./conflicts { Conflict }
-import ./geometry { Turn }
+import ./geometry { Point, Turn }
 import ./jobs { Job }
 import ./layouts { Layout }
 import ./lengths { show }
@@ -53,6 +53,14 @@ fn seam_lines(job: Job, seams: [Size]) -> Text {
   seams.map(at => "\n  line {job.seams[at].line}: seam {job.seams[at].text}").join("")
 }
 
+fn motif_line(job: Job, at: Size) -> Text {
+  "\n  line {job.motifs[at].line}: motif {job.motifs[at].text}"
+}
+
+fn misses_by(miss: Point) -> Text {
+  "the pattern misses by {show(miss.x)} across and {show(miss.y)} along"
+}
+
 pub fn explain(job: Job, conflict: Conflict) -> Text {
   width = show(job.fabric.width)
   match conflict {
@@ -66,9 +74,13 @@ pub fn explain(job: Job, conflict: Conflict) -> Text {
         "These seams contradict each other"
       }
 
-      "{subject}, and the pattern misses by {show(miss.x)} across and {show(miss.y)} along:"
-        + seam_lines(job, seams)
+      "{subject}, and {misses_by(miss)}:" + seam_lines(job, seams)
     }
+    :clash(first, seams, second, miss) =>
+      "These lines contradict each other, and {misses_by(miss)}:"
+        + motif_line(job, first)
+        + seam_lines(job, seams)
+        + motif_line(job, second)
     :too_wide(at) => {
       panel = job.panels[at]
       needed = show(panel.cut_size().x)
