@@ -13,5 +13,7 @@ pub type Conflict =
   | too_wide(panel: Size)
   // Each of these panels fits alone, but the seams between them always push one off the fabric.
   | crowded(seams: List<Size>, panels: List<Size>)
+  // This motif line, and any seams that lead from its panel, push this panel off the fabric.
+  | pushed_off(motif: Size, seams: List<Size>, panel: Size)
 
 pub data NoLayout { conflicts: List<Conflict> }

@@ -5,7 +5,8 @@ import ./pattern { Repeat }
 import ./pieces { Piece, Pieces }
 
 // The choices that decide a packing. `order` names each piece once. A group whose origin is none
-// takes it from wherever its first piece fits, and any other origin has to fit the fabric's width.
+// takes it from wherever its first piece fits, unless a motif fixes it. Any other origin has to
+// fit the fabric's width and the group's motif lines.
 pub data Recipe { order: List<Size>, origins: List<Point?> }
 
 // `corners` has the top left corner of each piece, in the job's order. `work` is roughly how many
@@ -32,11 +33,16 @@ fn matched_corner(rect: Rect, size: Point, target: Point, repeat: Repeat) -> Poi
 }
 
 // Returns the earliest corner in `rect` for the first piece of a group, which can go anywhere that
-// leaves the rest of its group room across the fabric.
+// leaves the rest of its group room across the fabric, and suits any lines through motifs.
 fn free_corner(rect: Rect, piece: Piece, pieces: Pieces) -> Point? {
   group = pieces.groups[piece.group]
   x = rect.left + group.slide_to_fit(rect.left - piece.phase.x, pieces.fabric.repeat.across)
-  if x + piece.size.x <= rect.right { Point { x, y: rect.top } } else { none }
+  y = rect.top + group.slide_to_row(rect.top - piece.phase.y, pieces.fabric.repeat)
+  if x + piece.size.x <= rect.right and y + piece.size.y <= rect.bottom {
+    Point { x, y }
+  } else {
+    none
+  }
 }
 
 fn earliest_corner(space: FreeSpace, piece: Piece, origin: Point?, pieces: Pieces) -> Point {
@@ -76,7 +82,8 @@ pub fn pack(pieces: Pieces, recipe: Recipe) -> Packing {
   smallest = smallest_after(recipe.order, pieces)
   for step, at in recipe.order {
     piece = pieces.all[at]
-    corner = earliest_corner(space, piece, origins[piece.group], pieces)
+    origin = origins[piece.group] else pieces.groups[piece.group].fixed_origin()
+    corner = earliest_corner(space, piece, origin, pieces)
     origins[piece.group] = corner.minus(piece.phase)
     corners[at] = corner
     start = min(start, corner.y)
@@ -85,9 +92,11 @@ pub fn pack(pieces: Pieces, recipe: Recipe) -> Packing {
     space.cut_out(Rect.at(corner, piece.size), smallest[step])
   }
 
-  // Fixed origins can leave the start of the roll bare. Moving everything keeps every match.
-  for edit corner in corners { corner.y -= start }
-  Packing { corners, length: end - start, work }
+  // Fixed origins can leave the start of the roll bare. Moving everything keeps every match, but
+  // only whole steps keep the motifs in place.
+  spare = start - start % pieces.step_along()
+  for edit corner in corners { corner.y -= spare }
+  Packing { corners, length: end - spare, work }
 }
 
 test "a half-drop piece moves over a column if that starts it sooner" {

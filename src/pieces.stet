@@ -1,9 +1,11 @@
 // Turns a job into rectangles to pack, and works out how far each group can slide across the
-// fabric. A panel that's nearly as wide as the fabric can't start at every place in the repeat.
+// fabric. A panel that's nearly as wide as the fabric can't start at every place in the repeat,
+// and a motif line may leave a group just one.
 import ./conflicts { Conflict, NoLayout }
 import ./geometry { Point }
-import ./jobs { Fabric, Job }
+import ./jobs { Fabric, Job, Pin }
 import ./matching { Links }
+import ./pattern { Repeat }
 
 // If its group's origin is at some point, a piece's corner goes `phase` from there, or anywhere
 // else that shows the same part of the pattern.
@@ -13,8 +15,10 @@ pub data Piece { size: Point, group: Size, phase: Point }
 data Span { low: Int, high: Int }
 
 // `origins` has the places across the first repeat where the group's origin leaves every member
-// room on the fabric. They're in order.
-pub type Group { pub readonly members: List<Size>, origins: List<Span> } where origins.size > 0
+// room on the fabric, and its motifs in their columns. They're in order. `pin` holds the origin
+// along the roll, so it's for a center or a row.
+pub type Group { pub readonly members: List<Size>, origins: List<Span>, pin: Pin? }
+  where origins.size > 0
 
 // A job that's known to have a layout.
 pub data Pieces { fabric: Fabric, all: List<Piece>, groups: List<Group> }
@@ -25,6 +29,29 @@ pub fn Group.slide_to_fit(self, x: Int, across: Int) -> Int {
   span =
     @origins.first_where(span => span.high >= place) else return @origins[0].low + across - place
   max(span.low - place, 0)
+}
+
+// Returns the least distance down the roll that brings the origin from `y` to a row that suits it.
+pub fn Group.slide_to_row(self, y: Int, repeat: Repeat) -> Int {
+  pin = @pin else return 0
+  (pin.corner.y - y).floor_mod(repeat.row_spacing())
+}
+
+// Returns none unless a motif's center leaves the group only one place in the pattern.
+pub fn Group.fixed_origin(self) -> Point? {
+  if @pin is some(pin) and pin.target is :center { pin.corner } else { none }
+}
+
+// A packing can be moved along the roll by any multiple of this, and keep its motifs in place.
+pub fn Pieces.step_along(self) -> Int {
+  var step = 1
+  for group in @groups {
+    pin = group.pin else continue
+    if pin.target is :center { return @fabric.repeat.along }
+    step = @fabric.repeat.row_spacing()
+  }
+
+  step
 }
 
 fn origins_for(piece: Piece, fabric: Fabric) -> List<Span> {
@@ -80,6 +107,26 @@ fn crowding(panels: [Size], links: Links) -> Conflict {
   :crowded(seams, panels)
 }
 
+// For each panel, the first of its motif lines that holds it across the fabric.
+fn holding_across(job: Job) -> Map<Size, Size> {
+  var lines = Map<Size, Size>()
+  for at, motif in reverse job.motifs {
+    if job.pin(motif).target is not :row { lines[motif.panel] = at }
+  }
+
+  lines
+}
+
+// Names the shortest way from a motif line to one of the panels that hang off the fabric.
+fn pushing_off(hanging: [Size], holding: Map<Size, Size>, links: Links) -> Conflict {
+  route = links.nearest(hanging, panel => holding.has(panel))
+  :pushed_off(holding[route.from], route.seams, route.to)
+}
+
+fn hangs_off(piece: Piece, origin_x: Int, fabric: Fabric) -> Bool {
+  (origin_x + piece.phase.x).floor_mod(fabric.repeat.across) + piece.size.x > fabric.width
+}
+
 // Fails with NoLayout if the job can't be cut from any length of this fabric.
 pub fn Pieces.new(job: Job) -> Pieces {
   matches = matching.match_pattern(job)
@@ -96,14 +143,26 @@ pub fn Pieces.new(job: Job) -> Pieces {
 
   if not conflicts.is_empty() { fail NoLayout { conflicts } }
   links = Links(job, List.filled_by(job.seams.size, at => Size(at)))
+  holding = holding_across(job)
   for group, members in matches.groups {
     for member in members { all[member].group = group }
-    origins = shared_origins(members, all, job.fabric)
+    var origins = shared_origins(members, all, job.fabric)
     if origins.is_empty() {
       conflicts.push(crowding(fewest_crowded(members, all, job.fabric), links))
-    } else {
-      groups.push(Group { members, origins })
+      continue
     }
+
+    pins = matches.pins[group]
+    if pins.first_where(pin => pin.target is not :row) is some(column) {
+      x = column.corner.x.floor_mod(job.fabric.repeat.across)
+      origins = [Span { low: x, high: x }]
+      hanging = members.filter(member => hangs_off(all[member], x, job.fabric))
+      if not hanging.is_empty() { conflicts.push(pushing_off(hanging, holding, links)) }
+    }
+
+    pin = pins.first_where(each => each.target is :center)
+      else pins.first_where(each => each.target is :row)
+    groups.push(Group { members, origins, pin })
   }
 
   if not conflicts.is_empty() { fail NoLayout { conflicts } }
@@ -117,7 +176,7 @@ pub fn Pieces.only(self, positions: [Size]) -> Pieces {
     piece = @all[at]
     if not renumbered.has(piece.group) {
       renumbered[piece.group] = groups.size
-      groups.push(Group { members: [], origins: @groups[piece.group].origins })
+      groups.push(Group { ..@groups[piece.group], members: [] })
     }
 
     group = renumbered[piece.group]

@@ -2,7 +2,6 @@ import random
 import ./conflicts { Conflict, NoLayout }
 import ./geometry { Point, Side }
 import ./jobs { Allowances, Fabric, Mark, Motif, Nap, Panel, Seam }
-import ./matching
 import ./pattern { Repeat }
 
 fn tiny_panel(edit rng: random.Rng, name: Str) -> Panel {
@@ -70,11 +69,19 @@ fn can_finish(job: Job, cuts: [Cut]) -> Bool {
   seams = job.seams.filter(seam => max(seam.first.panel, seam.second.panel) <= cuts.size)
   motifs = job.motifs.filter(motif => motif.panel <= cuts.size)
   so_far = Job { fabric: job.fabric, panels: job.panels[..cuts.size + 1], seams, motifs }
+
+  // Where this panel lies only matters to the rest if it's sewn to one of them.
+  is_sewn_to_rest = job.seams.any(seam => {
+    min(seam.first.panel, seam.second.panel) == cuts.size and seam.first.panel != seam.second.panel
+  })
+
   for x in 0..job.fabric.width {
     for y in 0..job.fabric.repeat.along {
       area = Rect.at(Point { x, y: 100 * cuts.size + y }, panel.cut_size())
       layout = Layout { cuts: cuts + [Cut { area, turn: panel.nap.turn }], length: 1000 }
-      if is_sound(so_far, layout) and can_finish(job, layout.cuts) { return true }
+      if not is_sound(so_far, layout) { continue }
+      if can_finish(job, layout.cuts) { return true }
+      if not is_sewn_to_rest { return false }
     }
   }
 
@@ -117,19 +124,30 @@ fn check_conflict(job: Job, conflict: Conflict) {
       expect not can_be_cut(with_only(job, seams))
       expect can_be_cut(wide)
     }
+    :pushed_off(motif, seams, _) => {
+      expect not can_be_cut(with_only(job, seams, [motif]))
+      expect can_be_cut(with_only(job, seams)) and can_be_cut(wide)
+      for spared in seams {
+        expect can_be_cut(with_only(job, seams.filter(at => at != spared), [motif]))
+      }
+    }
   }
 }
 
-// No contradiction is held back, so none is left without the last seam that each conflict names.
+// No contradiction is held back, so none is left without the last line that each conflict names.
 fn check_all_are_named(job: Job, refusal: NoLayout) {
   blamed = refusal.conflicts.filter_map(conflict => match conflict {
     :turned(seam) => some(seam)
     :open_loop(seams, _) => seams.last()
-    :clash(_, _, _, _) | :too_wide(_) | :crowded(_, _) => none
+    :clash(_, _, _, _) | :too_wide(_) | :crowded(_, _) | :pushed_off(_, _, _) => none
   })
 
   rest = List.filled_by(job.seams.size, at => Size(at)).filter(at => not blamed.has(at))
-  expect plan(with_only(widened(job), rest), 0) succeeds
+  motifs = List.filled_by(job.motifs.size, at => Size(at)).filter(at => {
+    not refusal.conflicts.any(each => each is :clash(_, _, second, _) and second == at)
+  })
+
+  expect plan(with_only(widened(job), rest, motifs), 0) succeeds
 }
 
 // Returns what came of the job, so that a test can see that every kind of answer was tried.
@@ -143,6 +161,7 @@ fn check_against_every_position(job: Job) -> Text {
       :clash(_, _, _, _) => "clash"
       :too_wide(_) => "too wide"
       :crowded(_, _) => "crowded"
+      :pushed_off(_, _, _) => "pushed off"
     }
   }
 
@@ -155,15 +174,8 @@ test "a job is cut, or else no position at all suits the seams that are named" (
   _ = check_against_every_position(tiny_job(seed))
 }
 
-test "motif lines are only said to contradict if no position at all suits them" (seed: Int) {
-  job = with_tiny_motifs(tiny_job(seed), seed)
-  _ = matching.match_pattern(job) catch refusal {
-    for conflict in refusal.conflicts { check_conflict(job, conflict) }
-    expect refusals.is_justified(job, refusal)
-    return
-  }
-
-  expect can_be_cut(widened(job))
+test "motifs are placed, or else no position at all suits the lines that are named" (seed: Int) {
+  _ = check_against_every_position(with_tiny_motifs(tiny_job(seed), seed))
 }
 
 test "the tiny jobs reach every kind of answer" {
@@ -173,6 +185,15 @@ test "the tiny jobs reach every kind of answer" {
   }
 
   expect answers.size == 5 and answers.all((_, count) => count >= 5)
+}
+
+test "the tiny jobs with motif lines reach every kind of answer" {
+  var answers = Map<Text, Int>()
+  for seed in 0..1000 {
+    answers.increment(check_against_every_position(with_tiny_motifs(tiny_job(seed), seed)))
+  }
+
+  expect answers.size == 7 and answers.all((_, count) => count >= 5)
 }
 
 // These are too large to try every position, but `plan` panics unless its answer passes a check.
@@ -191,4 +212,22 @@ test "a job of many panels gets a layout or a refusal that names every contradic
   }
 
   expect cut >= 5 and crowds >= 5 and several_loops >= 5
+}
+
+test "a job of many panels and motif lines gets a layout, or a refusal that holds none back" {
+  var cut = 0, long_clashes = 0
+  for seed in 0..2000 {
+    job = with_tiny_motifs(widened(tiny_job(seed, max_panels: 30)), seed)
+    _ = plan(job, 5_000) catch refusal {
+      check_all_are_named(job, refusal)
+      long_clashes += refusal.conflicts.count(
+        each => each is :clash(_, seams, _, _) and seams.size > 2
+      )
+      continue
+    }
+
+    cut += 1
+  }
+
+  expect cut >= 5 and long_clashes >= 5
 }

@@ -32,6 +32,8 @@ spec fn gets_round(job: Job, cuts: [Cut], conflict: Conflict) -> Bool {
       matches_seams(job, cuts, seams) and places(job, cuts, first) and places(job, cuts, second)
     :too_wide(panel) => fit_together(job, cuts, [], [panel])
     :crowded(seams, panels) => fit_together(job, cuts, seams, panels)
+    :pushed_off(motif, seams, panel) =>
+      fit_together(job, cuts, seams, [panel]) and places(job, cuts, motif)
   }
 }
 
@@ -100,6 +102,19 @@ fn pushes_off(job: Job, forced: Map<Size, Point>, leftmost: Size, other: Size) -
   x + job.panels[other].cut_size().x > job.fabric.width
 }
 
+fn is_pushed_off(job: Job, motif: Size, seams: [Size], panel: Size) -> Bool {
+  claim if result {
+    every cuts: List<Cut> {
+      not (fit_together(job, cuts, seams, [panel]) and places(job, cuts, motif))
+    }
+  }
+
+  offset = forced_offsets(job, seams, job.motifs[motif].panel).get(panel) else return false
+  pin = job.pin(job.motifs[motif])
+  x = (pin.corner.x + offset.x).floor_mod(job.fabric.repeat.across)
+  pin.target is not :row and x + job.panels[panel].cut_size().x > job.fabric.width
+}
+
 fn is_confirmed(job: Job, conflict: Conflict) -> Bool {
   claim if result { is_impossible(job, conflict) }
 
@@ -109,6 +124,7 @@ fn is_confirmed(job: Job, conflict: Conflict) -> Bool {
     :clash(first, seams, second, _) => motifs_clash(job, first, seams, second)
     :too_wide(panel) => job.panels[panel].cut_size().x > job.fabric.width
     :crowded(seams, panels) => is_crowded(job, seams, panels)
+    :pushed_off(motif, seams, panel) => is_pushed_off(job, motif, seams, panel)
   }
 }
 

@@ -91,5 +91,9 @@ pub fn explain(job: Job, conflict: Conflict) -> Text {
       "Matching these seams pushes one of {names} off fabric that's {width} wide:"
         + seam_lines(job, seams)
     }
+    :pushed_off(motif, seams, panel) =>
+      "Placing this motif pushes {job.panels[panel].name} off fabric that's {width} wide:"
+        + motif_line(job, motif)
+        + seam_lines(job, seams)
   }
 }

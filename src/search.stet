@@ -64,8 +64,11 @@ fn snug_origin(pieces: Pieces, corners: [Point], at: Size, edit rng: Rng) -> Poi
   ]
   ys = [corners[at].y, corners[at].y, 0, other_end.y]
   origin = Point { x: xs[rng.below(xs.size)], y: ys[rng.below(ys.size)] }.minus(piece.phase)
-  slide = pieces.groups[piece.group].slide_to_fit(origin.x, pieces.fabric.repeat.across)
-  Point { x: origin.x + slide, y: origin.y }
+  group = pieces.groups[piece.group]
+  Point {
+    x: origin.x + group.slide_to_fit(origin.x, pieces.fabric.repeat.across),
+    y: origin.y + group.slide_to_row(origin.y, pieces.fabric.repeat),
+  }
 }
 
 fn small_change(pieces: Pieces, from: Candidate, edit rng: Rng) -> Recipe {
@@ -74,7 +77,8 @@ fn small_change(pieces: Pieces, from: Candidate, edit rng: Rng) -> Recipe {
   second = rng.below(recipe.order.size)
   at = recipe.order[first]
   group = pieces.all[at].group
-  if pieces.groups[group].members.size > 1 and rng.chance(origin_change_chance) {
+  can_move = pieces.groups[group].members.size > 1 and pieces.groups[group].fixed_origin() is none
+  if can_move and rng.chance(origin_change_chance) {
     is_freed = recipe.origins[group] is not none and rng.chance(0.3)
     recipe.origins[group] = if is_freed {
       none
