@@ -1,9 +1,10 @@
 // Packs a large order a few groups at a time. One search of it all has too little work for each
 // piece, and often wastes more than it gains by mixing them. No seam joins two groups, so a batch
-// of whole groups can be packed by itself, and then moved any distance along the roll.
+// of whole groups can be packed by itself, and then moved along the roll, by any distance that
+// keeps its motifs in place.
 import ./geometry { Point }
 import ./packing { Packing }
-import ./pieces { Group, Piece, Pieces }
+import ./pieces { Group, Pieces }
 import ./search
 
 // One search does as well as batches up to about this many pieces.
@@ -70,20 +71,25 @@ fn search_with_share(pieces: Pieces, work: Int, part: Size, size: Size) -> Packi
 
 // Lays the batches end to end. Those that are alike pool their work, and get the same packing.
 fn pack_in_turn(batches: [Batch], work: Int) -> Packing {
-  var copies = Map<List<Piece>, Int>(), found = Map<List<Piece>, Packing>()
-  for batch in batches { copies.increment(batch.pieces.all) }
+  var copies = Map<Pieces, Int>(), found = Map<Pieces, Packing>()
+  for batch in batches { copies.increment(batch.pieces) }
 
   size = batches.sum(batch => batch.positions.size)
   var whole = Packing { corners: List.filled(size, Point { x: 0, y: 0 }), length: 0, work: 0 }
   for batch in batches {
-    all = batch.pieces.all
-    part = all.size * copies[all]
-    packed = found.get_or_insert_by(all, () => search_with_share(batch.pieces, work, part, size))
+    pieces = batch.pieces
+    part = pieces.all.size * copies[pieces]
+    packed = found.get_or_insert_by(pieces, () => search_with_share(pieces, work, part, size))
+
+    // Any bare fabric at the start of the batch can lie over the end of the one before.
+    bare = packed.corners.map(corner => corner.y).min() else panic("a batch has pieces")
+    step = pieces.step_along()
+    shift = (whole.length - bare).ceil_div(step) * step
     for at, position in batch.positions {
-      whole.corners[position] = packed.corners[at].plus(Point { x: 0, y: whole.length })
+      whole.corners[position] = packed.corners[at].plus(Point { x: 0, y: shift })
     }
 
-    whole.length += packed.length
+    whole.length = shift + packed.length
     whole.work += packed.work
   }
 

@@ -1,7 +1,8 @@
 import random
 import ./geometry { Rect }
 import ./job_file
-import ./jobs { Job }
+import ./jobs { Job, Motif }
+import ./lengths { ticks_per_unit }
 import ./layouts { Cut, Layout }
 
 // Each chain is a group of this many panels. With a seed, they vary, and their lines are shuffled.
@@ -74,4 +75,47 @@ test "an order gets the same answer each time, and is never longer than one sear
   packed = shortest(order, 20_000)
   expect packed == shortest(order, 20_000)
   expect packed.length <= search.shortest(order, 20_000).length
+}
+
+// Adds a motif line for each of these panels, with a distance in units or none for any.
+fn with_motifs(job: Job, wanted: [(Size, Int?, Int?)]) -> Job {
+  motifs = wanted.map(((panel, left, top)) => Motif {
+    panel,
+    left: left.map(units => lengths.Length(units * ticks_per_unit)),
+    top: top.map(units => lengths.Length(units * ticks_per_unit)),
+    line: 0,
+    text: "",
+  })
+
+  center = Point { x: 3 * ticks_per_unit, y: ticks_per_unit }
+  Job { ..job, fabric: jobs.Fabric { ..job.fabric, motif: center }, motifs }
+}
+
+// The batches have the same panels and seams, and few enough choices that some are wholly alike.
+test "batches keep their motifs in place, whichever of them have motif lines" (seed: Int) {
+  var rng = random.new(seed), wanted = List<(Size, Int?, Int?)>()
+  for batch in 0..8 {
+    (panel, distance) = (20 * batch + rng.below(2), rng.below(2))
+    match rng.below(4) {
+      0 => wanted.push((panel, distance, 2))
+      1 => wanted.push((panel, distance, none))
+      2 => wanted.push((panel, none, distance))
+      else => {}
+    }
+  }
+
+  job = with_motifs(chains(List.filled(8, 20)), wanted)
+  expect is_sound(job, pack_in_turn(split(Pieces(job)), 100_000))
+}
+
+test "a batch's bare start can lie over the end of the batch before it" {
+  // The cuts are 7 long. In a repeat of 6, the first starts at 4 and the second at 5.
+  pair = job_file.read("""
+    fabric width=20 across=7 along=6 repeat=straight
+    panel a width=18 height=5 nap=down allowance=1
+    panel b width=18 height=5 nap=down allowance=1
+    """)
+  order = Pieces(with_motifs(pair, [(0, 2, 2), (1, 2, 1)]))
+  batches = [0, 1].map(at => Batch { positions: [Size(at)], pieces: order.only([Size(at)]) })
+  expect pack_in_turn(batches, 0).corners.map(corner => corner.y / ticks_per_unit) == [4, 11]
 }
