@@ -1,7 +1,7 @@
 // Reads a job from text. README.md describes the format.
 import unicode
 import ./geometry { Point, Side }
-import ./jobs { Allowances, Fabric, Job, Mark, Nap, Panel, Seam }
+import ./jobs { Allowances, Fabric, Job, Mark, Motif, Nap, Panel, Seam }
 import ./layouts { is_on_both_edges, shares_length }
 import ./lengths { Extent, Length }
 import ./pattern { Repeat }
@@ -263,6 +263,55 @@ fn read_seam(line: Size, words: [Str], panels: [Panel], positions: Map<Text, Siz
   seam
 }
 
+// A motif is at the distance written, which is on the panel, or at any, or else exactly halfway.
+spec fn is_distance_for(written: Str?, whole: Int, distance: Length?) -> Bool {
+  match distance {
+    none => written == "any"
+    some(found) => found <= whole and match written {
+      some(number) => lengths.read(number) == found
+      none => 2 * found == whole
+    }
+  }
+}
+
+// Reads a motif's distance from one edge of a panel that's `whole` across. Returns none for any.
+fn read_distance(edit settings: Settings, name: Str, whole: Extent) -> Length? {
+  written = settings.unread.swap_remove(name) else return whole / 2
+  if written == "any" { return none }
+  distance = read_length(name, written)
+  if distance > whole {
+    fail BadLine {
+      message: "{name}={written} is off the panel, which ends at {lengths.show(whole)}",
+    }
+  }
+
+  distance
+}
+
+spec fn is_motif_for(words: [Str], panels: [Panel], motif: Motif) -> Bool {
+  opaque
+  name = words.first() else return false
+  panel = panels.get(motif.panel) else return false
+  panel.name == name
+    and is_distance_for(setting(words[1..], "left"), panel.width, motif.left)
+    and is_distance_for(setting(words[1..], "top"), panel.height, motif.top)
+}
+
+fn read_motif(line: Size, words: [Str], panels: [Panel], positions: Map<Text, Size>) -> Motif {
+  proved require every panel in panels { has_exact_middles(panel) }
+  proved require is_index_of(panels, positions)
+  claim if succeeds { is_motif_for(words, panels, result) and result.line == line }
+
+  name = words.first() else fail BadLine { message: "a motif line needs a panel's name" }
+  panel = positions.get(name) else fail BadLine { message: "no panel is named {name}" }
+  var settings = Settings(words[1..])
+  left = read_distance(edit settings, "left", panels[panel].width)
+  top = read_distance(edit settings, "top", panels[panel].height)
+  settings.finish()
+  if left is none and top is none { fail BadLine { message: "left and top can't both be any" } }
+  Motif { panel, left, top, line, text: words.join(" ") }
+}
+
 // Pasted text can bring line breaks other than LF and CR LF. Each has to end a comment, which would
 // otherwise swallow what looks like the next line.
 fn lines_of(text: Str) -> List<Str> {
@@ -295,6 +344,7 @@ spec fn is_in_job(statement: Statement, job: Job) -> Bool {
     "fabric" => is_fabric_for(statement.words, job.fabric)
     "panel" => has_panel(job.panels, statement)
     "seam" => has_seam(job.seams, job.panels, statement)
+    "motif" => has_motif(job.motifs, job.panels, statement)
     else => false
   }
 }
@@ -309,6 +359,12 @@ spec fn has_seam(seams: [Seam], panels: [Panel], statement: Statement) -> Bool {
   }
 }
 
+spec fn has_motif(motifs: [Motif], panels: [Panel], statement: Statement) -> Bool {
+  any motif in motifs {
+    motif.line == statement.line and is_motif_for(statement.words, panels, motif)
+  }
+}
+
 pub fn read(text: Str) -> Job {
   // No line is left out of the job, and nothing is added to it.
   claim if succeeds {
@@ -318,6 +374,7 @@ pub fn read(text: Str) -> Job {
   claim if succeeds {
     result.panels.size == statements_of(text).count(each => each.keyword == "panel")
       and result.seams.size == statements_of(text).count(each => each.keyword == "seam")
+      and result.motifs.size == statements_of(text).count(each => each.keyword == "motif")
   }
 
   claim if succeeds {
@@ -335,7 +392,7 @@ pub fn read(text: Str) -> Job {
       match done.keyword {
         "fabric" => fabric is some(known) and is_fabric_for(done.words, known)
         "panel" => has_panel(panels, done)
-        else => done.keyword == "seam"
+        else => done.keyword == "seam" or done.keyword == "motif"
       }
     }
 
@@ -353,12 +410,14 @@ pub fn read(text: Str) -> Job {
         positions[panel.name] = panels.size
         panels.push(panel)
       }
-      "seam" => {}
-      else => fail BadLine { message: "expected fabric, panel or seam, not {statement.keyword}" }
+      "seam" | "motif" => {}
+      else => fail BadLine {
+        message: "expected fabric, panel, seam or motif, not {statement.keyword}",
+      }
     })
   }
 
-  // Seams are read last, so that one can come before its panels.
+  // Seams and motif lines are read last, so that one can come before its panels or the fabric.
   var seams = List<Seam>()
   for at, statement in statements {
     invariant seams.size == statements[..at].count(each => each.keyword == "seam")
@@ -372,6 +431,25 @@ pub fn read(text: Str) -> Job {
     })
   }
 
+  var motifs = List<Motif>()
+  for at, statement in statements {
+    invariant motifs.size == statements[..at].count(each => each.keyword == "motif")
+    invariant every done in statements[..at] {
+      if done.keyword == "motif" { has_motif(motifs, panels, done) }
+    }
+
+    if statement.keyword != "motif" { continue }
+    on_line(statement.line, () => {
+      if fabric?.motif is none {
+        fail BadLine {
+          message: "a motif line needs motif.across= and motif.along= on the fabric line",
+        }
+      }
+
+      motifs.push(read_motif(statement.line, statement.words, panels, positions))
+    })
+  }
+
   if panels.is_empty() {
     fail Mistake { line: none, message: "the job has no panels" }
   }
@@ -380,5 +458,6 @@ pub fn read(text: Str) -> Job {
     fabric: fabric else fail Mistake { line: none, message: "the job has no fabric" },
     panels,
     seams,
+    motifs,
   }
 }

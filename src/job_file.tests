@@ -2,11 +2,12 @@ import ./geometry { Rect, Turn }
 
 const fabric_line = "fabric width=137 across=32 along=45.5 repeat=half-drop"
 const seat_line = "panel seat width=60 height=55 nap=left allowance=1.5 allowance.top=4"
+const motif_fabric_line = "{fabric_line} motif.across=5 motif.along=0"
 const whole_job = "{fabric_line}\n{seat_line}\nseam seat.top@2.5 seat.bottom@60\n"
 
 // Returns the message for a line that follows a fabric and a seat.
-fn complaint(line: Str) -> Text {
-  _ = read("{fabric_line}\n{seat_line}\n{line}") catch e {
+fn complaint(line: Str, fabric: Str = motif_fabric_line) -> Text {
+  _ = read("{fabric}\n{seat_line}\n{line}") catch e {
     expect e.line == 3
     return e.message
   }
@@ -119,6 +120,33 @@ test "a mistake in a seam is explained" {
     == "seat.left@56 is off the edge, which is 55 long"
 }
 
+test "a motif is at the middle unless its line says otherwise, and that can come first" {
+  job = read("""
+    motif seat
+    motif  seat top=55   left=0  # the bottom left corner
+    motif seat top=any
+    motif seat left=any top=0.0001
+    {seat_line}
+    {motif_fabric_line}
+    """)
+  expect job.motifs.map(motif => (motif.left, motif.top))
+    == [(3_000_000, 2_750_000), (0, 5_500_000), (3_000_000, none), (none, 10)]
+  expect job.motifs[1].line == 2 and job.motifs[1].text == "seat top=55 left=0"
+}
+
+test "a mistake in a motif line is explained" {
+  expect complaint("motif") == "a motif line needs a panel's name"
+  expect complaint("motif arm") == "no panel is named arm"
+  expect complaint("motif seat right=1") == "right= isn't a setting of this line"
+  expect complaint("motif seat top=any top=1") == "top is given twice"
+  expect complaint("motif seat left=-1").starts_with("left must be a number from 0")
+  expect complaint("motif seat left=60.0001") == "left=60.0001 is off the panel, which ends at 60"
+  expect complaint("motif seat top=55.0001") == "top=55.0001 is off the panel, which ends at 55"
+  expect complaint("motif seat left=any top=any") == "left and top can't both be any"
+  expect complaint("motif seat", fabric: fabric_line)
+    == "a motif line needs motif.across= and motif.along= on the fabric line"
+}
+
 // Returns the finished panel once it's turned so that the marked edge faces this way, and moved so
 // that the mark is at (0, 0).
 fn laid_out(size: Point, edge: Side, distance: Int, facing: Side) -> Rect {
@@ -163,7 +191,7 @@ test "a seam is read exactly if its panels, laid side by side, touch along some 
 
 test "a job has one fabric and some panels, and nothing else" {
   expect complaint(fabric_line) == "a job has only one fabric"
-  expect complaint("cushion a") == "expected fabric, panel or seam, not cushion"
+  expect complaint("cushion a") == "expected fabric, panel, seam or motif, not cushion"
   expect read(seat_line) fails Mistake { line: none, message: "the job has no fabric" }
   expect read(fabric_line) fails Mistake { line: none, message: "the job has no panels" }
   expect read(fabric_line.replace("half-drop", "brick")) fails Mistake {
@@ -173,7 +201,8 @@ test "a job has one fabric and some panels, and nothing else" {
 }
 
 test "a damaged job is read or refused, and never panics" (position: u8, new_byte: u8?) {
-  var input = copy whole_job.bytes
+  motif_job = "{motif_fabric_line}\n{seat_line}\nmotif seat left=any top=20\n"
+  var input = copy each(whole_job, motif_job).bytes
   index = Int(position) % input.size
   if new_byte is some(byte) { input[index] = byte } else { input.truncate(index) }
   _ = read(input.utf8_lossy()) catch e {

@@ -227,3 +227,136 @@ test "the picture stays small, however many motifs it marks" with scenarios {
     expect picture.contains("url(#motifs)") and picture.size < 2000
   })
 }
+
+const tall_panel = "panel a width=60 height=50 nap=down allowance=2 allowance.bottom=8"
+
+const sewn_below =
+  "{tall_panel}\npanel b width=60 height=20 nap=down allowance=1.5\nseam a.bottom b.top"
+
+fn run_on_roll(fabric: Str, lines: Str) -> CommandResult {
+  run_command("", input: "fabric across=30 along=40 {fabric}\n{lines}\n")
+}
+
+fn listed_with_motif(summary: Str, center: Str, rows: [Str]) -> CommandResult {
+  stdout = """
+    {summary}
+
+    Lay the fabric face up, with its nap running down. Measure from its top left corner
+    to the top left corner of each cut. The sizes include the seam allowances.
+    Before cutting, check that a motif is centered {center}.
+
+    panel  across  along  width  length  top faces
+    {rows.join("\n")}
+
+    """
+  CommandResult { stdout }
+}
+
+test "a motif is centered on a panel, and the bare fabric before it counts" with scenarios {
+  fabric = "width=70 repeat=straight motif.across=35 motif.along=10"
+  lines = "{tall_panel}\nmotif a"
+  with_tool(() => {
+    expect run_on_roll(fabric, lines)
+      == listed_with_motif("Length 83, width 70, 66.1% used", "35 across and 10 along", [
+        "a           3     23     64      60  up",
+      ])
+  })
+}
+
+test "a motif can come from a half-drop's other column" with scenarios {
+  fabric = "width=70 repeat=half-drop motif.across=5 motif.along=10"
+  lines = "{tall_panel}\nmotif a top=10"
+  with_tool(() => {
+    expect run_on_roll(fabric, lines)
+      == listed_with_motif("Length 78, width 70, 70.3% used", "5 across and 10 along", [
+        "a           3     18     64      60  up",
+      ])
+  })
+}
+
+test "a motif is measured on the panel, though that lies sideways" with scenarios {
+  fabric = "width=70 repeat=straight motif.across=28 motif.along=5"
+  lines = "panel a width=50 height=60 nap=left allowance=2 allowance.top=4\nmotif a left=10 top=20"
+  with_tool(() => {
+    expect run_on_roll(fabric, lines)
+      == listed_with_motif("Length 57, width 70, 89.3% used", "28 across and 5 along", [
+        "a           4      3     66      54  left",
+      ])
+  })
+}
+
+test "a panel's side-to-side line can lie on any row of a half-drop" with scenarios {
+  fabric = "width=64 repeat=half-drop motif.across=7 motif.along=35"
+  lines = "{tall_panel}\nmotif a left=any top=10"
+  with_tool(() => {
+    expect run_on_roll(fabric, lines)
+      == listed_with_motif("Length 63, width 64, 95.2% used", "7 across and 35 along", [
+        "a           0      3     64      60  up",
+      ])
+  })
+}
+
+test "motifs are placed on two panels with their seam still matched" with scenarios {
+  fabric = "width=70 repeat=straight motif.across=35 motif.along=30"
+  lines = "{sewn_below}\nmotif a\nmotif b top=any"
+  with_tool(() => {
+    expect run_on_roll(fabric, lines)
+      == listed_with_motif("Length 103, width 70, 73.4% used", "35 across and 30 along", [
+        "b         3.5   13.5     63      23  up",
+        "a           3     43     64      60  up",
+      ])
+  })
+}
+
+test "motif lines that contradict are named with their seams, and how far they miss"
+    with scenarios {
+  fabric = "width=70 repeat=straight motif.across=35 motif.along=30"
+  with_tool(() => {
+    expect run_on_roll(fabric, "{sewn_below}\nmotif a\nmotif b") == refused("""
+      These lines contradict each other, and the pattern misses by 0 across and 5 along:
+        line 5: motif a
+        line 4: seam a.bottom b.top
+        line 6: motif b
+      """)
+
+    // The last line contradicts both of the others, and is shown with the nearer.
+    lines = "{sewn_below}\nmotif a\nmotif b top=any\nmotif b left=0.0001 top=15"
+    expect run_on_roll(fabric, lines) == refused("""
+      These lines contradict each other, and the pattern misses by 0.0001 across and 0 along:
+        line 6: motif b top=any
+        line 7: motif b left=0.0001 top=15
+      """)
+  })
+}
+
+test "a motif that pushes a panel off the fabric is named, after any contradiction" with scenarios {
+  fabric = "width=70 repeat=straight motif.across=20 motif.along=10"
+  narrow = "panel c width=10 height=10 nap=down allowance=0\nseam c.bottom a.top"
+  with_tool(() => {
+    expect run_on_roll(fabric, "{tall_panel}\nmotif a") == refused("""
+      Placing this motif pushes a off fabric that's 70 wide:
+        line 3: motif a
+      """)
+    expect run_on_roll(fabric, "{tall_panel}\n{narrow}\nmotif c top=any") == refused("""
+      Placing this motif pushes a off fabric that's 70 wide:
+        line 5: motif c top=any
+        line 4: seam c.bottom a.top
+      """)
+
+    too_wide = "panel b width=99 height=1 nap=down allowance=0"
+    expect run_on_roll(fabric, "{tall_panel}\n{too_wide}\nmotif a\nmotif a left=any top=4")
+      == refused("""
+        These lines contradict each other, and the pattern misses by 0 across and 19 along:
+          line 4: motif a
+          line 5: motif a left=any top=4
+        """)
+  })
+}
+
+test "a motif line needs the fabric to say where its motifs are" with scenarios {
+  message = "a motif line needs motif.across= and motif.along= on the fabric line"
+  with_tool(() => {
+    expect run_on_roll("width=70 repeat=straight", "{tall_panel}\nmotif a")
+      == CommandResult { exit_code: 2, stderr: "cutplan: line 3: {message}\n" }
+  })
+}

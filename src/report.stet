@@ -21,6 +21,14 @@ pub fn summary(job: Job, layout: Layout) -> Text {
   "Length {show(layout.length)}, width {show(job.fabric.width)}, {percent.to_fixed(1)}% used"
 }
 
+// Motifs only land where they should if the roll starts where the job says that it does.
+fn motif_reminder(job: Job) -> Text {
+  if job.motifs.is_empty() { return "" }
+  center = job.fabric.motif else panic("a job with a motif line says where the motifs are")
+  place = "{show(center.x)} across and {show(center.y)} along"
+  "\nBefore cutting, check that a motif is centered {place}."
+}
+
 // Lists the cuts in the order that they come off the roll.
 pub fn cutting_list(job: Job, layout: Layout) -> Text {
   var rows: List<List<Text>> = [["panel", "across", "along", "width", "length", "top faces"]]
@@ -43,7 +51,7 @@ pub fn cutting_list(job: Job, layout: Layout) -> Text {
     {summary(job, layout)}
 
     Lay the fabric face up, with its nap running down. Measure from its top left corner
-    to the top left corner of each cut. The sizes include the seam allowances.
+    to the top left corner of each cut. The sizes include the seam allowances.{motif_reminder(job)}
 
     {unicode.format_table(rows, [:left, :right, :right, :right, :right, :left])}
     """

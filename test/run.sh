@@ -36,6 +36,8 @@ expect_text err 'no such file or folder'
 
 expect_exit 0 "$PROGRAM" --help
 expect_text out usage
+expect_text out motif.across=
+expect_text out 'motif back'
 
 if [ -w /dev/full ]; then
   expect_exit 3 sh -c '"$PROGRAM" --help > /dev/full'
