@@ -6,7 +6,7 @@ from collections import namedtuple
 from fractions import Fraction
 
 Cut = namedtuple("Cut", "x y width length top_faces")
-CuttingList = namedtuple("CuttingList", "summary length width percent cuts")
+CuttingList = namedtuple("CuttingList", "summary length width percent center cuts")
 
 
 def run(text, *options):
@@ -21,10 +21,13 @@ def output(text, *options):
 
 
 def cutting_list(text, *options):
-    """Its cuts are by the panel's name, in the order that they're printed."""
+    """Its cuts are by the panel's name, in the order that they're printed. Its center is the
+    motif that it says to check, or None."""
     lines = output(text, *options).splitlines()
     totals = re.fullmatch(r"Length (\S+), width (\S+), (\S+)% used", lines[0]).groups()
-    rows = [line.split() for line in lines[6:]]
+    check = re.fullmatch(r"Before cutting, check that a motif is centered (\S+) across and (\S+) along\.", lines[4])
+    center = check and tuple(map(Fraction, check.groups()))
+    rows = [line.split() for line in lines[7 if check else 6 :]]
     cuts = {name: Cut(*map(Fraction, numbers), top_faces) for name, *numbers, top_faces in rows}
     assert len(cuts) == len(rows), "a panel is listed twice"
-    return CuttingList(lines[0], *map(Fraction, totals), cuts)
+    return CuttingList(lines[0], *map(Fraction, totals), center, cuts)

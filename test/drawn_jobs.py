@@ -55,6 +55,14 @@ class Panel:
     def size(self):
         return tuple(map(abs, turned(self.top_faces, self.whole)))
 
+    def on_fabric(self, corner, x, y):
+        """Where a point of the finished panel is if the cut has this corner, found by turning it about
+        the middle of the cut."""
+        x += self.allowance["left"] - self.whole[0] / 2
+        y += self.allowance["top"] - self.whole[1] / 2
+        x, y = turned(self.top_faces, (x, y))
+        return (corner[0] + self.size[0] / 2 + x, corner[1] + self.size[1] / 2 + y)
+
     def line(self):
         numbers = {"width": self.width, "height": self.height}
         numbers.update({f"allowance.{edge}": allowance for edge, allowance in self.own.items()})
@@ -84,7 +92,6 @@ class Mark(namedtuple("Mark", "panel edge distance")):
         return f"{self.panel.name}.{self.edge}{at}"
 
     def on_fabric(self, corner):
-        """Where it is if the cut has this corner, found by turning it about the middle of the cut."""
         panel = self.panel
         distance = panel.edge_length(self.edge) / 2 if self.distance is None else self.distance
         x, y = {
@@ -93,10 +100,7 @@ class Mark(namedtuple("Mark", "panel edge distance")):
             "left": (0, distance),
             "right": (panel.width, distance),
         }[self.edge]
-        x += panel.allowance["left"] - panel.whole[0] / 2
-        y += panel.allowance["top"] - panel.whole[1] / 2
-        x, y = turned(panel.top_faces, (x, y))
-        return (corner[0] + panel.size[0] / 2 + x, corner[1] + panel.size[1] / 2 + y)
+        return panel.on_fabric(corner, x, y)
 
     def edge_ends(self):
         """The steps on the fabric from the mark to the ends of its edge, in order."""
@@ -118,6 +122,33 @@ class Seam:
         return max(a_start, b_start) < min(a_end, b_end)
 
 
+class Motif:
+    """A motif line. A distance of None is any."""
+
+    def __init__(self, panel, left, top):
+        self.panel, self.left, self.top = panel, left, top
+
+    def line(self):
+        words = ["motif", self.panel.name]
+        for name, distance, whole in (("left", self.left, self.panel.width), ("top", self.top, self.panel.height)):
+            if distance != whole / 2:
+                words.append(f"{name}={'any' if distance is None else written(distance)}")
+        return " ".join(words)
+
+    def is_placed(self, job, corner):
+        x, y = self.panel.on_fabric(corner, self.left or 0, self.top or 0)
+        if None not in (self.left, self.top):
+            return job.same_pattern((x, y), job.center)
+
+        # A line that passes through any centers has one in these two columns, or these two rows.
+        is_along_roll = turned(self.panel.top_faces, (0, 1) if self.top is None else (1, 0))[0] == 0
+        if is_along_roll:
+            crossings = [(x, job.center[1] + row * job.along / 2) for row in (0, 1)]
+        else:
+            crossings = [(job.center[0] + column * job.across, y) for column in (0, 1)]
+        return any(job.same_pattern(point, job.center) for point in crossings)
+
+
 class Job:
     def __init__(self, seed, count):
         rng = random.Random(seed)
@@ -125,7 +156,7 @@ class Job:
         self.kind = rng.choice(["straight", "half-drop"])
         self.panels = [Panel(f"p{i}", rng) for i in range(count)]
         self.seams = []
-        self.center = None
+        self.center, self.motifs = None, []
         for at, panel in list(enumerate(self.panels))[1:]:
             if rng.random() < 0.8:
                 other = self.panels[rng.randrange(max(0, at - 5), at)]
@@ -194,6 +225,33 @@ class Job:
         self.center = tuple(Fraction(rng.randint(0, 3000), 16) for _ in range(2))
         return self
 
+    def with_motifs(self, seed):
+        """Centers a motif on the first panel of the hidden layout, and asks for some of the others that
+        then fall on panels. The lines go anywhere in the job."""
+        rng = random.Random(seed)
+        first = self.panels[0]
+        self.center = first.on_fabric(first.hidden, first.width / 2, first.height / 2)
+        if not all(map(can_write, self.center)):
+            self.center = first.on_fabric(first.hidden, 0, 0)
+
+        for panel in self.panels:
+            for _ in range(rng.choice([1, 2] if panel is first else [0, 0, 1, 2])):
+                left, top = self.nearby_center(panel, rng)
+                left, top = rng.choice([(left, top), (left, top), (left, None), (None, top)])
+                distances = [(left, panel.width), (top, panel.height)]
+                if all(at is None or at == whole / 2 or (0 <= at <= whole and can_write(at)) for at, whole in distances):
+                    self.motifs.append(Motif(panel, left, top))
+                    self.statements.insert(rng.randint(0, len(self.statements)), self.motifs[-1])
+        return self
+
+    def nearby_center(self, panel, rng):
+        """The distances from a panel's edges to a motif near its middle, in the hidden layout."""
+        middle = panel.on_fabric(panel.hidden, panel.width / 2, panel.height / 2)
+        way = rng.choice([1, -1])
+        x, y = self.in_first_repeat(*(way * (center - at) for center, at in zip(self.center, middle)))
+        right, down = (way * (x * axis[0] + y * axis[1]) for axis in (turned(panel.top_faces, step) for step in ((1, 0), (0, 1))))
+        return (panel.width / 2 + right, panel.height / 2 + down)
+
     def line(self):
         pattern = f"across={written(self.across)} along={written(self.along)} repeat={self.kind}"
         if self.center:
@@ -212,13 +270,15 @@ class Job:
 class Order(Job):
     """Copies of the job with this seed, each with its own names and its lines kept together."""
 
-    def __init__(self, seed, count, copies):
+    def __init__(self, seed, count, copies, has_motifs=False):
         super().__init__(seed, count)
         self.panels, self.seams, self.statements = [], [], [self]
         for copy in range(copies):
-            job = Job(seed, count)
+            job = Job(seed, count).with_motifs(seed) if has_motifs else Job(seed, count)
             for panel in job.panels:
                 panel.name += f"-{copy}"
             self.panels += job.panels
             self.seams += job.seams
+            self.center = job.center
+            self.motifs += job.motifs
             self.statements += [statement for statement in job.statements if statement is not job]

@@ -97,4 +97,5 @@ for seed in range(20):
     print("seed", seed)
     compare(Job(seed, 1 + seed), effort=seed % 2)
     compare(Job(seed, 1 + seed).with_center(seed), effort=0)
+    compare(Job(seed, 1 + seed).with_motifs(seed), effort=0)
 compare(Job(0, 1_000), effort=0)

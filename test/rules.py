@@ -20,9 +20,11 @@ def measure(job, effort):
     area = sum(cut.width * cut.length for cut in cuts.values())
     assert abs(printed.percent - 100 * area / (job.width * end)) <= Fraction(1, 20)
 
-    # The list is in the order that the cuts come off the roll, and none of that is left bare first.
+    # The list is in the order that the cuts come off the roll, and none of that is left bare first,
+    # apart from less than a repeat where motifs are placed.
     starts = [(cut.y, cut.x) for cut in cuts.values()]
-    assert starts == sorted(starts) and starts[0][0] == 0
+    assert starts == sorted(starts)
+    assert starts[0][0] < job.along if job.motifs else starts[0][0] == 0
 
     crossing = []
     for x, y, width, length, _ in sorted(cuts.values(), key=lambda cut: cut[1]):
@@ -33,5 +35,9 @@ def measure(job, effort):
     for seam in job.seams:
         a, b = (mark.on_fabric(cuts[mark.panel.name][:2]) for mark in seam.marks)
         assert job.same_pattern(a, b), seam.line()
+
+    assert printed.center == (job.center if job.motifs else None)
+    for motif in job.motifs:
+        assert motif.is_placed(job, cuts[motif.panel.name][:2]), motif.line()
 
     return printed.length

@@ -1,0 +1,67 @@
+#!/usr/bin/env python3
+"""Measures where $PROGRAM places motifs against what was asked, with none of its code."""
+import re
+from collections import Counter
+
+from command import run
+from drawn_jobs import LAST_PLACE, Job, Motif, can_write
+from rules import measure
+
+
+def contradictions(text, miss):
+    """Returns the numbers and the texts of the lines that each contradiction names."""
+    result = run(text)
+    assert (result.returncode, result.stdout) == (1, ""), result.stderr
+    opening, *conflicts = re.split(f"These lines contradict each other, and the pattern misses by {miss}:\n", result.stderr)
+    assert opening == "cutplan: this job has no layout.\n" and conflicts, result.stderr
+    return [re.findall(r"  line (\d+): (.*)\n", conflict) for conflict in conflicts]
+
+
+def moved_motif_is_named(job, motif):
+    """Moves a motif by the least that can be written. Returns how many seams are named for that."""
+    motif.left += LAST_PLACE
+    seam_count = 0
+    for conflict in contradictions(job.text(), r"(?:0 across and 0\.0001|0\.0001 across and 0) along"):
+        named = [job.statements[int(number) - 1] for number, _ in conflict]
+        assert [each.line() for each in named] == [text for _, text in conflict], conflict
+
+        # The seams lead from one motif line to the other, and pass no panel twice.
+        first, *seams, last = named
+        assert motif in (first, last) and isinstance(first, Motif) and isinstance(last, Motif), conflict
+        ends = Counter([first.panel, last.panel, *(mark.panel for seam in seams for mark in seam.marks)])
+        assert set(ends.values()) == {2} and len(ends) == len(seams) + 1, conflict
+        seam_count += len(seams)
+
+    motif.left -= LAST_PLACE
+    return seam_count
+
+
+def can_be_contradicted(job, motif):
+    """Whether it can be moved, and another line fixes the place of its group."""
+    others = [other for other in job.motifs if other is not motif and other.panel.group is motif.panel.group]
+    is_fixed = any(None not in (other.left, other.top) for other in others)
+    return is_fixed and motif.left is not None and can_write(motif.left) and motif.left < motif.panel.width
+
+
+def long_chain_is_named(count):
+    """Each panel's motif contradicts all of the others, and is shown with just its neighbor's."""
+    lines = ["fabric width=137 across=30 along=40 repeat=straight motif.across=0 motif.along=0"]
+    lines += [f"panel p{i} width=10.0001 height=10 nap=down allowance=1\nmotif p{i}" for i in range(count)]
+    lines += [f"seam p{i - 1}.right p{i}.left" for i in range(1, count)]
+    conflicts = contradictions("\n".join(lines), r"10\.0001 across and 0 along")
+    assert [len(conflict) for conflict in conflicts] == [3] * (count - 1)
+
+
+jobs = [Job(seed, 1 + seed % 15).with_motifs(seed) for seed in range(60)]
+kinds = {(job.kind, each.panel.nap, each.left is None, each.top is None) for job in jobs for each in job.motifs}
+assert len(kinds) == 2 * 4 * 3
+
+seams_named = 0
+for seed, job in enumerate(jobs):
+    print("seed", seed)
+    measure(job, effort=1)
+    seams_named += sum(moved_motif_is_named(job, motif) for motif in job.motifs if can_be_contradicted(job, motif))
+assert seams_named >= 100
+
+measure(Job(0, 10_000).with_motifs(0), effort=1)
+long_chain_is_named(10_000)
