@@ -1,0 +1,46 @@
+"""Makes large orders of the examples for the scripts, and holds them to a length and a time."""
+import os
+import re
+from fractions import Fraction
+from pathlib import Path
+
+from command import cutting_list
+
+EXAMPLES = Path(__file__).resolve().parent.parent / "examples"
+
+# An order may take 30 seconds where one chair takes a little over two. A ratio of processor time
+# holds on a slow or a busy machine too.
+MAX_TIME_IN_CHAIRS = 12
+
+
+def order(example, count, narrowing=0):
+    """Copies of an example, each with its own names, and with panels this much narrower than the last."""
+    lines = (EXAMPLES / f"{example}.job").read_text().splitlines()
+    job = [line for line in lines if line.startswith("fabric")]
+    for copy in range(count):
+        for line in lines:
+            if line.startswith("panel"):
+                _, name, rest = line.split(maxsplit=2)
+                rest = re.sub(r"width=(\S+)", lambda width: f"width={float(width[1]) - copy * narrowing}", rest)
+                job.append(f"panel {name}-{copy} {rest}")
+            elif line.startswith("motif"):
+                job.append(re.sub(r"^motif \S+", rf"\g<0>-{copy}", line))
+            elif line.startswith("seam"):
+                job.append(line.replace(".", f"-{copy}."))
+    return "\n".join(job)
+
+
+def length_and_time(job):
+    before = os.times().children_user
+    length = cutting_list(job).length
+    return length, os.times().children_user - before
+
+
+def hold(what, job, target, margin):
+    length, time = length_and_time(job)
+    print(f"{what}: {float(length)} against {target}, in the time of {time / chair_time:.1f} chairs")
+    assert length <= Fraction(target) * Fraction(margin), what
+    assert time <= MAX_TIME_IN_CHAIRS * chair_time, what
+
+
+_, chair_time = length_and_time(order("armchair", 1))

@@ -1,0 +1,22 @@
+#!/usr/bin/env python3
+"""Holds $PROGRAM to a length and a time on orders with motif lines, and measures drawn ones."""
+from fractions import Fraction
+
+from drawn_jobs import Job, Order
+from example_orders import hold, order
+from rules import measure
+
+ORDER_SIZE = 300
+
+hold("an armchair with motifs", order("motif-armchair", 1), "512", margin="1")
+hold("24 of them", order("motif-armchair", 24), str(24 * 512), margin="1.01")
+
+# Cut one after another, each copy has to start at the same place in the repeat.
+for seed, count in enumerate(range(3, 31, 5)):
+    copies = ORDER_SIZE // count
+    job = Job(seed, count).with_motifs(seed)
+    length = measure(job, effort=1)
+    separately = copies * (length + -length % job.along)
+    together = measure(Order(seed, count, copies, has_motifs=True), effort=1)
+    print(f"{copies} copies of {count} panels: {float(together / separately):.3f} of their separate lengths")
+    assert job.motifs and together <= separately * Fraction("1.02")
