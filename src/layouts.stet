@@ -1,7 +1,7 @@
 // A layout, the rules that it has to follow, and the check that it does.
 import ./geometry { Point, Rect, Side, Turn, opposite }
-import ./jobs { Job, Mark, Motif, Panel, Seam }
-import ./pattern { repeats_after }
+import ./jobs { Job, Mark, Motif, Panel, Pin, Seam }
+import ./pattern { Slide, is_on, repeats_after, slides_to_center }
 
 // `area` is the outline to cut, with the allowances inside it.
 pub data Cut { area: Rect, turn: Turn }
@@ -123,17 +123,17 @@ pub spec fn seam_is_right(job: Job, cuts: [Cut], seam: Seam) -> Bool {
   pattern_meets(job, cuts, seam) and pattern_carries_on(cuts, seam)
 }
 
-// There's a motif's center at the point that was asked for, if `any` is taken to be `distance`.
-spec fn has_center(job: Job, cut: Cut, motif: Motif, distance: Int) -> Bool {
+// There's a motif's center at the point that was asked for, if `any` is taken to be this far.
+spec fn has_center(job: Job, cut: Cut, motif: Motif, slide: Slide) -> Bool {
   center = job.fabric.motif else return false
-  left = if motif.left is some(given) { Int(given) } else { distance }
-  top = if motif.top is some(given) { Int(given) } else { distance }
+  left = if motif.left is some(given) { Int(given) } else { slide.distance }
+  top = if motif.top is some(given) { Int(given) } else { slide.distance }
   (x, y) = on_fabric(job.panels[motif.panel], cut, left, top)
   repeats_after(job.fabric.repeat, x - center.x, y - center.y)
 }
 
 pub spec fn motif_is_right(job: Job, cuts: [Cut], motif: Motif) -> Bool {
-  any distance: Int { has_center(job, cuts[motif.panel], motif, distance) }
+  any slide: Slide { has_center(job, cuts[motif.panel], motif, slide) }
 }
 
 // Each panel has one cut, with its size and its nap, wherever that lies.
@@ -172,11 +172,38 @@ fn is_matched(job: Job, cuts: [Cut], seam: Seam) -> Bool {
     and job.fabric.repeat.lines_up(a.minus(b))
 }
 
+// A panel's pin says the same of its cut as the motif line does.
+pub proof fn pin_is_motif(job: Job, cuts: [Cut], motif: Motif, pin: Pin) {
+  require motif.panel < job.panels.size, job.fabric.motif is not none, pin == job.pin(motif)
+  claim if panels_are_right(job, cuts) {
+    area = cuts[motif.panel].area
+    motif_is_right(job, cuts, motif)
+      == is_on(job.fabric.repeat, pin.target, area.left - pin.corner.x, area.top - pin.corner.y)
+  }
+
+  if panels_are_right(job, cuts) {
+    cut = cuts[motif.panel]
+    (x, y) = (cut.area.left - pin.corner.x, cut.area.top - pin.corner.y)
+
+    // Once the panel is turned, its line runs one way or the other on the fabric.
+    step = if motif.left is none { turned(cut.turn, 1, 0) } else { turned(cut.turn, 0, 1) }
+    is_forward = step.0 + step.1 > 0
+    prove every slide: Slide {
+      other = Slide { distance: if is_forward { slide.distance } else { -slide.distance } }
+      has_center(job, cut, motif, slide)
+          == slides_to_center(job.fabric.repeat, pin.target, x, y, other)
+        and has_center(job, cut, motif, other)
+          == slides_to_center(job.fabric.repeat, pin.target, x, y, slide)
+    }
+  }
+}
+
 fn is_placed(job: Job, cuts: [Cut], motif: Motif) -> Bool {
   require cuts.size == job.panels.size, motif.panel < cuts.size
   claim if panels_are_right(job, cuts) { result == motif_is_right(job, cuts, motif) }
 
   pin = job.pin(motif)
+  proof pin_is_motif(job, cuts, motif, pin)
   job.fabric.repeat.hits(pin.target, cuts[motif.panel].area.corner().minus(pin.corner))
 }
 

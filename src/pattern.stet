@@ -62,18 +62,26 @@ pub fn Repeat.lines_up(self, shift: Point) -> Bool {
 // What a point has to be on: a motif's center, or anywhere in a column or a row of them.
 pub type Target = center | column | row
 
-// The point (x, y) beyond one motif's center is on such a target.
-pub spec fn is_on(repeat: Repeat, target: Target, x: Int, y: Int) -> Bool {
+// A distance of any size along a line, in either direction.
+pub spec data Slide { distance: Int }
+
+// The point (x, y) beyond one motif's center is on another, once it has slid as its target allows.
+pub spec fn slides_to_center(repeat: Repeat, target: Target, x: Int, y: Int, slide: Slide) -> Bool {
   match target {
     :center => repeats_after(repeat, x, y)
-    :column => any other_y: Int { repeats_after(repeat, x, other_y) }
-    :row => any other_x: Int { repeats_after(repeat, other_x, y) }
+    :column => repeats_after(repeat, x, y + slide.distance)
+    :row => repeats_after(repeat, x + slide.distance, y)
   }
+}
+
+pub spec fn is_on(repeat: Repeat, target: Target, x: Int, y: Int) -> Bool {
+  any slide: Slide { slides_to_center(repeat, target, x, y, slide) }
 }
 
 pub fn Repeat.hits(self, target: Target, shift: Point) -> Bool {
   claim result == is_on(self, target, shift.x, shift.y)
 
+  proof lines_are_evenly_spaced(self, shift.x, shift.y)
   match target {
     :center => @lines_up(shift)
     :column => shift.x.floor_mod(@across) == 0
@@ -103,6 +111,35 @@ fn distance_to_multiple(number: Int, step: Int) -> Int {
   min(number.floor_mod(step), (-number).floor_mod(step))
 }
 
+pub proof fn lines_are_evenly_spaced(repeat: Repeat, x: Int, y: Int) {
+  claim is_on(repeat, :center, x, y) == repeats_after(repeat, x, y)
+  claim is_on(repeat, :column, x, y) == (x.floor_mod(repeat.across) == 0)
+  claim is_on(repeat, :row, x, y) == (y.floor_mod(repeat.row_spacing()) == 0)
+
+  prove slides_to_center(repeat, :center, x, y, Slide { distance: 0 })
+    == repeats_after(repeat, x, y)
+
+  if x.floor_mod(repeat.across) == 0 {
+    columns = x.floor_div(repeat.across)
+    prove is_shift(repeat, x, columns * repeat.drop(), Steps { columns, rows: 0 })
+    prove slides_to_center(repeat, :column, x, y, Slide { distance: columns * repeat.drop() - y })
+  }
+
+  if y.floor_mod(repeat.row_spacing()) == 0 {
+    row = y.floor_div(repeat.row_spacing())
+    steps = if repeat.kind is :half_drop {
+      Steps { columns: row, rows: 0 }
+    } else {
+      Steps { columns: 0, rows: row }
+    }
+
+    prove is_shift(repeat, steps.columns * repeat.across, y, steps)
+    prove slides_to_center(repeat, :row, x, y, Slide {
+      distance: steps.columns * repeat.across - x,
+    })
+  }
+}
+
 proof fn phase_is_a_shift_away(repeat: Repeat, point: Point) {
   claim repeats_after(repeat, point.x - repeat.phase(point).x, point.y - repeat.phase(point).y)
 
@@ -127,6 +164,33 @@ pub proof fn shifts_subtract(repeat: Repeat, x: Int, y: Int, other_x: Int, other
       }
     }
   }
+}
+
+pub proof fn center_is_on_all(repeat: Repeat, target: Target, x: Int, y: Int) {
+  claim if repeats_after(repeat, x, y) or is_on(repeat, :center, x, y) {
+    is_on(repeat, target, x, y)
+  }
+
+  prove if repeats_after(repeat, x, y) {
+    slides_to_center(repeat, target, x, y, Slide { distance: 0 })
+  }
+}
+
+pub proof fn targets_subtract(
+  repeat: Repeat,
+  target: Target,
+  x: Int,
+  y: Int,
+  other_x: Int,
+  other_y: Int,
+) {
+  require is_on(repeat, target, x, y), is_on(repeat, target, other_x, other_y)
+  claim is_on(repeat, target, x - other_x, y - other_y)
+
+  lines_are_evenly_spaced(repeat, x, y)
+  lines_are_evenly_spaced(repeat, other_x, other_y)
+  lines_are_evenly_spaced(repeat, x - other_x, y - other_y)
+  if target is :center { shifts_subtract(repeat, x, y, other_x, other_y) }
 }
 
 test "a straight repeat is level in every column" {

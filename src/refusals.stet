@@ -1,11 +1,11 @@
 // What a refusal tells the upholsterer, and the check that it's true.
 import ./conflicts { Conflict, NoLayout }
 import ./geometry { Point }
-import ./jobs { Job }
+import ./jobs { Job, Pin }
 import ./layouts { Cut, Layout, follows_rules, motif_is_right }
 import ./matching { faces_one_way, shift_across }
 import ./offsets { forced_offsets, is_forced, lies_at, matches_seams }
-import ./pattern { in_common }
+import ./pattern { Target, in_common, is_on }
 
 part proofs/refusals
 
@@ -76,7 +76,9 @@ fn motifs_clash(job: Job, first: Size, seams: [Size], second: Size) -> Bool {
   offset = forced_offsets(job, seams, from.panel).get(to.panel) else return false
   (a, b) = (job.pin(from), job.pin(to))
   target = in_common(a.target, b.target) else return false
-  not job.fabric.repeat.hits(target, a.corner.plus(offset).minus(b.corner))
+  if job.fabric.repeat.hits(target, a.corner.plus(offset).minus(b.corner)) { return false }
+  proof pins_clash(job, first, seams, second, offset, a, b, target)
+  true
 }
 
 // Some panel has to be the leftmost. Each is tried there, and has to push one off the far side.

@@ -53,3 +53,47 @@ proof fn least_step_across(job: Job, from: Cut, to: Cut, x: Int, y: Int) {
   require lies_at(job, from, to, x, y), from.area.left <= to.area.left
   claim x.floor_mod(job.fabric.repeat.across) <= to.area.left - from.area.left
 }
+
+proof fn pins_clash(
+  job: Job,
+  first: Size,
+  seams: [Size],
+  second: Size,
+  offset: Point,
+  a: Pin,
+  b: Pin,
+  target: Target,
+) {
+  require first < job.motifs.size, second < job.motifs.size
+
+  spec from = job.motifs[first]
+  spec to = job.motifs[second]
+  spec gap_x = a.corner.x + offset.x - b.corner.x
+  spec gap_y = a.corner.y + offset.y - b.corner.y
+
+  require a == job.pin(from), b == job.pin(to), in_common(a.target, b.target) == target
+  require is_forced(job, seams, from.panel, to.panel, offset)
+  require not is_on(job.fabric.repeat, target, gap_x, gap_y)
+
+  claim every cuts: List<Cut> {
+    not (matches_seams(job, cuts, seams) and places(job, cuts, first) and places(job, cuts, second))
+  } by {
+    if matches_seams(job, cuts, seams) and places(job, cuts, first) and places(job, cuts, second) {
+      layouts.pin_is_motif(job, cuts, from, a)
+      layouts.pin_is_motif(job, cuts, to, b)
+      (start, end) = (cuts[from.panel].area, cuts[to.panel].area)
+      repeat = job.fabric.repeat
+
+      // Each of these three is on the target, and so the gap that they add up to would be too.
+      (a_x, a_y) = (start.left - a.corner.x, start.top - a.corner.y)
+      (b_x, b_y) = (end.left - b.corner.x, end.top - b.corner.y)
+      (x, y) = (start.left + offset.x - end.left, start.top + offset.y - end.top)
+      prove lies_at(job, cuts[from.panel], cuts[to.panel], offset.x, offset.y)
+      pattern.center_is_on_all(repeat, target, a_x, a_y)
+      pattern.center_is_on_all(repeat, target, b_x, b_y)
+      pattern.center_is_on_all(repeat, target, x, y)
+      pattern.targets_subtract(repeat, target, a_x, a_y, b_x, b_y)
+      pattern.targets_subtract(repeat, target, x, y, a_x - b_x, a_y - b_y)
+    }
+  }
+}
