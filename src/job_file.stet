@@ -434,6 +434,8 @@ pub fn read(text: Str) -> Job {
   var motifs = List<Motif>()
   for at, statement in statements {
     invariant motifs.size == statements[..at].count(each => each.keyword == "motif")
+
+    // Every motif line so far is in the job.
     invariant every done in statements[..at] {
       if done.keyword == "motif" { has_motif(motifs, panels, done) }
     }

@@ -173,7 +173,7 @@ fn is_matched(job: Job, cuts: [Cut], seam: Seam) -> Bool {
 }
 
 // A panel's pin says the same of its cut as the motif line does.
-pub proof fn pin_is_motif(job: Job, cuts: [Cut], motif: Motif, pin: Pin) {
+proof fn pin_is_motif(job: Job, cuts: [Cut], motif: Motif, pin: Pin) {
   require motif.panel < job.panels.size, job.fabric.motif is not none, pin == job.pin(motif)
   claim if panels_are_right(job, cuts) {
     area = cuts[motif.panel].area

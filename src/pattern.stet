@@ -111,7 +111,7 @@ fn distance_to_multiple(number: Int, step: Int) -> Int {
   min(number.floor_mod(step), (-number).floor_mod(step))
 }
 
-pub proof fn lines_are_evenly_spaced(repeat: Repeat, x: Int, y: Int) {
+proof fn lines_are_evenly_spaced(repeat: Repeat, x: Int, y: Int) {
   claim is_on(repeat, :center, x, y) == repeats_after(repeat, x, y)
   claim is_on(repeat, :column, x, y) == (x.floor_mod(repeat.across) == 0)
   claim is_on(repeat, :row, x, y) == (y.floor_mod(repeat.row_spacing()) == 0)
@@ -122,7 +122,6 @@ pub proof fn lines_are_evenly_spaced(repeat: Repeat, x: Int, y: Int) {
   if x.floor_mod(repeat.across) == 0 {
     columns = x.floor_div(repeat.across)
     prove is_shift(repeat, x, columns * repeat.drop(), Steps { columns, rows: 0 })
-    prove slides_to_center(repeat, :column, x, y, Slide { distance: columns * repeat.drop() - y })
   }
 
   if y.floor_mod(repeat.row_spacing()) == 0 {
@@ -134,9 +133,6 @@ pub proof fn lines_are_evenly_spaced(repeat: Repeat, x: Int, y: Int) {
     }
 
     prove is_shift(repeat, steps.columns * repeat.across, y, steps)
-    prove slides_to_center(repeat, :row, x, y, Slide {
-      distance: steps.columns * repeat.across - x,
-    })
   }
 }
 
@@ -166,16 +162,6 @@ pub proof fn shifts_subtract(repeat: Repeat, x: Int, y: Int, other_x: Int, other
   }
 }
 
-pub proof fn center_is_on_all(repeat: Repeat, target: Target, x: Int, y: Int) {
-  claim if repeats_after(repeat, x, y) or is_on(repeat, :center, x, y) {
-    is_on(repeat, target, x, y)
-  }
-
-  prove if repeats_after(repeat, x, y) {
-    slides_to_center(repeat, target, x, y, Slide { distance: 0 })
-  }
-}
-
 pub proof fn targets_subtract(
   repeat: Repeat,
   target: Target,
@@ -187,9 +173,6 @@ pub proof fn targets_subtract(
   require is_on(repeat, target, x, y), is_on(repeat, target, other_x, other_y)
   claim is_on(repeat, target, x - other_x, y - other_y)
 
-  lines_are_evenly_spaced(repeat, x, y)
-  lines_are_evenly_spaced(repeat, other_x, other_y)
-  lines_are_evenly_spaced(repeat, x - other_x, y - other_y)
   if target is :center { shifts_subtract(repeat, x, y, other_x, other_y) }
 }
 

@@ -79,8 +79,6 @@ proof fn pins_clash(
     not (matches_seams(job, cuts, seams) and places(job, cuts, first) and places(job, cuts, second))
   } by {
     if matches_seams(job, cuts, seams) and places(job, cuts, first) and places(job, cuts, second) {
-      layouts.pin_is_motif(job, cuts, from, a)
-      layouts.pin_is_motif(job, cuts, to, b)
       (start, end) = (cuts[from.panel].area, cuts[to.panel].area)
       repeat = job.fabric.repeat
 
@@ -88,10 +86,6 @@ proof fn pins_clash(
       (a_x, a_y) = (start.left - a.corner.x, start.top - a.corner.y)
       (b_x, b_y) = (end.left - b.corner.x, end.top - b.corner.y)
       (x, y) = (start.left + offset.x - end.left, start.top + offset.y - end.top)
-      prove lies_at(job, cuts[from.panel], cuts[to.panel], offset.x, offset.y)
-      pattern.center_is_on_all(repeat, target, a_x, a_y)
-      pattern.center_is_on_all(repeat, target, b_x, b_y)
-      pattern.center_is_on_all(repeat, target, x, y)
       pattern.targets_subtract(repeat, target, a_x, a_y, b_x, b_y)
       pattern.targets_subtract(repeat, target, x, y, a_x - b_x, a_y - b_y)
     }
