@@ -36,6 +36,8 @@ None.
 - Placing a motif is exact, like a match. Its point may be on a finished edge, but not beyond one.
 - `motif.across` and `motif.along` may name a motif that's beyond the fabric's edge or many repeats
   along. The list gives them as they are, and not as the nearest motif.
+- In the picture, the motifs' marks shrink where they're close together, so a tiny repeat shows at most
+  as a tint.
 - Cuts may touch, with no gap for the blade.
 - Every panel has to state its nap and its allowances, since a guess could spoil the fabric.
 - A panel's name is one word, with no `=`, `@`, `#` or control character. The picture shows U+FFFE and
