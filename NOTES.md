@@ -15,6 +15,8 @@ None.
 9. Every motif that I place lands exactly where I asked on the real roll, however large the order, with
    every seam still matched.
 10. If that can't be done, I'm told which lines are involved, and get no layout.
+11. No two cuts are ever closer than the gap that I asked for.
+12. A job with no gap, or with `gap=0`, gets exactly the answer that it got before there were gaps.
 
 ## Other rules
 - `across` is the distance from one column of motifs to the next, so in a half-drop a motif comes back
@@ -38,7 +40,11 @@ None.
   along. The list gives them as they are, and not as the nearest motif.
 - In the picture, the motifs' marks shrink where they're close together, so a tiny repeat shows at most
   as a tint.
-- Cuts may touch, with no gap for the blade.
+- Cuts that lie corner to corner need the whole gap across or the whole gap along. The diagonal between
+  them doesn't count.
+- A gap is never a reason to refuse a job. It may be wider than the fabric, and then no two cuts lie side
+  by side.
+- The picture draws gaps to scale, so the cuts' outlines hide one of less than 1/800 of the fabric's width.
 - Every panel has to state its nap and its allowances, since a guess could spoil the fabric.
 - A panel's name is one word, with no `=`, `@`, `#` or control character. The picture shows U+FFFE and
   U+FFFF in a name as U+FFFD, since XML can't hold them.
