@@ -3,8 +3,9 @@ import ./geometry { Point, Rect, Side, Turn }
 import ./lengths { Extent, Length }
 import ./pattern { Repeat, Target }
 
-// `motif` is the center of any one motif, measured as the cuts are.
-pub data Fabric { width: Extent, repeat: Repeat, motif: Point? = none }
+// `motif` is the center of any one motif, measured as the cuts are. `gap` is the least room to
+// leave between two cuts, for the blade.
+pub data Fabric { width: Extent, repeat: Repeat, motif: Point? = none, gap: Length = 0 }
 
 // The way that the nap runs on the finished panel, and the one turn that gives it.
 pub table Nap | turn: Turn {

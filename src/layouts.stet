@@ -43,8 +43,10 @@ spec fn is_on_fabric(area: Rect, width: Int, length: Int) -> Bool {
   0 <= area.left and area.right <= width and 0 <= area.top and area.bottom <= length
 }
 
-spec fn are_apart(a: Rect, b: Rect) -> Bool {
-  a.right <= b.left or b.right <= a.left or a.bottom <= b.top or b.bottom <= a.top
+spec fn are_apart(a: Rect, b: Rect, gap: Int) -> Bool {
+  across = max(b.left - a.right, a.left - b.right)
+  along = max(b.top - a.bottom, a.top - b.bottom)
+  across >= gap or along >= gap
 }
 
 // Returns the point of the fabric that's this far from a panel's finished left and top edges.
@@ -148,7 +150,7 @@ pub spec fn follows_rules(job: Job, layout: Layout) -> Bool {
   panels_are_right(job, cuts)
     and every cut in cuts { is_on_fabric(cut.area, job.fabric.width, layout.length) }
     and every i in 0..cuts.size {
-      every j in 0..i { are_apart(cuts[i].area, cuts[j].area) }
+      every j in 0..i { are_apart(cuts[i].area, cuts[j].area, job.fabric.gap) }
     }
     and every seam in job.seams { seam_is_right(job, cuts, seam) }
     and every motif in job.motifs { motif_is_right(job, cuts, motif) }
@@ -215,7 +217,8 @@ pub fn is_sound(job: Job, layout: Layout) -> Bool {
   fabric = Rect { left: 0, top: 0, right: job.fabric.width, bottom: layout.length }
   for i, cut in cuts {
     if not is_cut_for(job.panels[i], cut) or not fabric.contains(cut.area) { return false }
-    if cuts[..i].any(other => other.area.overlaps(cut.area)) { return false }
+    kept_clear = cut.area.with_margin(job.fabric.gap)
+    if cuts[..i].any(other => other.area.overlaps(kept_clear)) { return false }
   }
 
   job.seams.all(seam => is_matched(job, cuts, seam))

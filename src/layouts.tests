@@ -49,6 +49,29 @@ test "marks that line up aren't enough if the pattern runs opposite ways" {
   expect not accepts(square(38, 0, 26), job: pair.replace("b.left", "b.right"))
 }
 
+// Returns true if a cut at (x, y) is far enough from one at (13, 13). Both are 10 by 10, on fabric
+// that's 36 by 36.
+fn leaves_gap(gap: Str, x: Int, y: Int) -> Bool {
+  job = job_file.read("""
+    fabric width=36 across=10 along=8 repeat=straight
+    panel a width=8 height=8 nap=down allowance=1
+    panel b width=8 height=8 nap=down allowance=1
+    """)
+  fabric = jobs.Fabric { ..job.fabric, gap: lengths.read(gap) else panic("it's a length") }
+  layout = Layout { cuts: [square(13, 13, 10), square(x, y, 10)], length: ticks(36) }
+  is_sound(Job { ..job, fabric }, layout)
+}
+
+test "cuts need the whole gap between them on any side, and none at the fabric's edges" {
+  (x, y) = each((0, 13), (26, 13), (13, 0), (13, 26))
+  expect leaves_gap("3", x, y) and not leaves_gap("3.0001", x, y)
+}
+
+test "cuts that lie corner to corner need the gap across or along, and not on the diagonal" {
+  expect leaves_gap("3", 26, 23) and leaves_gap("3", 23, 26)
+  expect not leaves_gap("4", 26, 26)
+}
+
 // Returns true if a cut at (x, y) suits a motif line. One motif is centered at (20, 30).
 fn places(nap: Str, left: Int?, top: Int?, x: Int, y: Int) -> Bool {
   plain = job_file.read("""
