@@ -1,9 +1,8 @@
 import random
-import ./geometry { Rect }
 import ./job_file
 import ./jobs { Job, Motif }
 import ./lengths { ticks_per_unit }
-import ./layouts { Cut, Layout }
+import ./layouts
 
 // Each chain is a group of this many panels. With a seed, they vary, and their lines are shuffled.
 fn chains(sizes: [Int], seed: Int? = none) -> Job {
@@ -43,14 +42,7 @@ test "any other order is split as its groups come, and no group is split" {
   expect batch_sizes([50, 11, 50, 11]) == [50, 11, 50, 11]
 }
 
-fn is_sound(job: Job, packed: Packing) -> Bool {
-  cuts = List.filled_by(job.panels.size, at => Cut {
-    area: Rect.at(packed.corners[at], job.panels[at].cut_size()),
-    turn: :upright,
-  })
-
-  layouts.is_sound(job, Layout { cuts, length: packed.length })
-}
+fn is_sound(job: Job, packed: Packing) -> Bool { layouts.is_sound(job, packed.layout(job)) }
 
 // The batches are checked by themselves, since `shortest` drops them whenever they're longer.
 test "batches follow every rule, however their groups are interleaved" (seed: Int) {
@@ -118,4 +110,23 @@ test "a batch's bare start can lie over the end of the batch before it" {
   order = Pieces(with_motifs(pair, [(0, 2, 2), (1, 2, 1)]))
   batches = [0, 1].map(at => Batch { positions: [Size(at)], pieces: order.only([Size(at)]) })
   expect pack_in_turn(batches, 0).corners.map(corner => corner.y / ticks_per_unit) == [4, 11]
+}
+
+fn with_gap(job: Job, units: Int) -> Job {
+  Job { ..job, fabric: jobs.Fabric { ..job.fabric, gap: units * ticks_per_unit } }
+}
+
+test "batches leave the gap between them too, with their motifs still in place" (seed: Int) {
+  var rng = random.new(seed)
+  job = with_gap(chains(List.filled(8, 11), seed), rng.between(1, 9))
+  for tried in [job, with_motifs(job, [(rng.below(job.panels.size), 1, 2)])] {
+    expect is_sound(tried, pack_in_turn(split(Pieces(tried)), 100_000))
+  }
+}
+
+test "there's just one gap between two batches, and none after the last" {
+  job = with_gap(chains([1, 1]), 2)
+  order = Pieces(job)
+  batches = [0, 1].map(at => Batch { positions: [Size(at)], pieces: order.only([Size(at)]) })
+  expect pack_in_turn(batches, 0).layout(job).length == (7 + 2 + 7) * ticks_per_unit
 }

@@ -1,6 +1,8 @@
 // Places pieces one at a time, each as near the start of the roll as its match allows.
 import ./free_space { FreeSpace, can_hold }
 import ./geometry { Point, Rect }
+import ./jobs { Job }
+import ./layouts { Cut, Layout }
 import ./pattern { Repeat }
 import ./pieces { Piece, Pieces }
 
@@ -9,9 +11,20 @@ import ./pieces { Piece, Pieces }
 // fit the fabric's width and the group's motif lines.
 pub data Recipe { order: List<Size>, origins: List<Point?> }
 
-// `corners` has the top left corner of each piece, in the job's order. `work` is roughly how many
-// free rectangles were looked at, which stands in for time and is the same on every machine.
+// `corners` has the top left corner of each piece, in the job's order. `length` takes in the last
+// piece's gap. `work` is roughly how many free rectangles were looked at, which stands in for time
+// and is the same on every machine.
 pub data Packing { corners: List<Point>, length: Int, work: Int }
+
+// Returns the cuts without their gaps, and a length that ends with the last cut.
+pub fn Packing.layout(self, job: Job) -> Layout {
+  cuts = List.filled_by(job.panels.size, at => Cut {
+    area: Rect.at(@corners[at], job.panels[at].cut_size()),
+    turn: job.panels[at].nap.turn,
+  })
+
+  Layout { cuts, length: @length - job.fabric.gap }
+}
 
 // Placing a piece takes about as long as looking at this many free rectangles.
 const work_per_piece = 20
@@ -76,7 +89,7 @@ fn smallest_after(order: [Size], pieces: Pieces) -> List<Point> {
 }
 
 pub fn pack(pieces: Pieces, recipe: Recipe) -> Packing {
-  var space = FreeSpace(pieces.fabric.width), origins = copy recipe.origins
+  var space = FreeSpace(pieces.width_to_fill()), origins = copy recipe.origins
   var corners = List.filled(pieces.all.size, Point { x: 0, y: 0 })
   var start = Int.max_value(), end = 0, work = 0
   smallest = smallest_after(recipe.order, pieces)

@@ -8,7 +8,8 @@ import ./matching { Links }
 import ./pattern { Repeat }
 
 // If its group's origin is at some point, a piece's corner goes `phase` from there, or anywhere
-// else that shows the same part of the pattern.
+// else that shows the same part of the pattern. A piece is its cut plus the fabric's gap, to the
+// right and below, so pieces that touch have just that gap between their cuts.
 pub data Piece { size: Point, group: Size, phase: Point }
 
 // Both ends are included.
@@ -41,6 +42,9 @@ pub fn Group.slide_to_row(self, y: Int, repeat: Repeat) -> Int {
 pub fn Group.fixed_origin(self) -> Point? {
   if @pin is some(pin) and pin.target is :center { pin.corner } else { none }
 }
+
+// No gap is needed at the fabric's side, so a piece's gap may hang over it.
+pub fn Pieces.width_to_fill(self) -> Int { @fabric.width + @fabric.gap }
 
 // A packing can be moved along the roll by any multiple of this, and keep its motifs in place.
 pub fn Pieces.step_along(self) -> Int {
@@ -166,6 +170,10 @@ pub fn Pieces.new(job: Job) -> Pieces {
   }
 
   if not conflicts.is_empty() { fail NoLayout { conflicts } }
+
+  // The gap is added last, since only the cuts themselves have to fit the fabric's width.
+  gap = Point { x: job.fabric.gap, y: job.fabric.gap }
+  for edit piece in all { piece.size = piece.size.plus(gap) }
   Pieces { fabric: job.fabric, all, groups }
 }
 

@@ -1,7 +1,6 @@
 import ./batches
-import ./geometry { Rect }
 import ./jobs { Job }
-import ./layouts { Cut, Layout, follows_rules, is_sound }
+import ./layouts { Layout, follows_rules, is_sound }
 import ./pieces { Pieces }
 import ./refusals
 
@@ -23,14 +22,8 @@ pub fn plan(job: Job, work: Int) -> Layout {
     fail refusal
   }
 
-  packed = batches.shortest(to_pack, work)
-  cuts = List.filled_by(job.panels.size, at => Cut {
-    area: Rect.at(packed.corners[at], to_pack.all[at].size),
-    turn: job.panels[at].nap.turn,
-  })
-
   // Fabric can't be uncut, so nothing that the packer proposes is trusted.
-  layout = Layout { cuts, length: packed.length }
+  layout = batches.shortest(to_pack, work).layout(job)
   if not is_sound(job, layout) { panic("the packer broke a rule of the layout") }
   layout
 }

@@ -1,7 +1,9 @@
 import random
 import ./conflicts { Conflict, NoLayout }
-import ./geometry { Point, Side }
+import ./geometry { Point, Rect, Side }
 import ./jobs { Allowances, Fabric, Mark, Motif, Nap, Panel, Seam }
+import ./layouts { Cut }
+import ./lengths { Length }
 import ./pattern { Repeat }
 
 fn tiny_panel(edit rng: random.Rng, name: Str) -> Panel {
@@ -176,6 +178,35 @@ test "a job is cut, or else no position at all suits the seams that are named" (
 
 test "motifs are placed, or else no position at all suits the lines that are named" (seed: Int) {
   _ = check_against_every_position(with_tiny_motifs(tiny_job(seed), seed))
+}
+
+fn with_gap(job: Job, gap: Length) -> Job { Job { ..job, fabric: Fabric { ..job.fabric, gap } } }
+
+// These go from less than any tiny cut to more than the fabric's width.
+type TinyGap = Int where 1 <= it <= 20
+
+fn reasons_against(job: Job) -> List<Conflict> {
+  _ = plan(job, 0) catch refusal { return refusal.conflicts }
+  []
+}
+
+test "a gap changes neither whether a job can be cut, nor why not" (seed: Int, gap: TinyGap) {
+  job = each(tiny_job(seed), with_tiny_motifs(tiny_job(seed), seed))
+  expect reasons_against(with_gap(job, gap)) == reasons_against(job)
+  _ = check_against_every_position(with_gap(job, gap))
+}
+
+// Too wide a gap breaks no rule, and only shows as wasted fabric.
+test "a cut with no match can't move any further up or left" (seed: Int, gap: TinyGap) {
+  job = with_gap(with_only(widened(tiny_job(seed, max_panels: 12)), []), gap)
+  layout = plan(job, 5_000)
+  for at, cut in layout.cuts {
+    for step in [Point { x: 1, y: 0 }, Point { x: 0, y: 1 }] {
+      var moved = copy layout
+      moved.cuts[at].area = Rect.at(cut.area.corner().minus(step), job.panels[at].cut_size())
+      expect not is_sound(job, moved)
+    }
+  }
 }
 
 test "the tiny jobs reach every kind of answer" {

@@ -58,7 +58,7 @@ fn snug_origin(pieces: Pieces, corners: [Point], at: Size, edit rng: Rng) -> Poi
   xs = [
     corners[at].x,
     0,
-    pieces.fabric.width - piece.size.x,
+    pieces.width_to_fill() - piece.size.x,
     other_end.x,
     corners[other].x - piece.size.x,
   ]
