@@ -83,6 +83,11 @@ spec fn is_fabric_for(words: [Str], fabric: Fabric) -> Bool {
         and gives_length(words, "motif.along", center.y)
       none => setting(words, "motif.across") is none and setting(words, "motif.along") is none
     }
+    and if setting(words, "gap") is none {
+      fabric.gap == 0
+    } else {
+      gives_length(words, "gap", fabric.gap)
+    }
 }
 
 fn read_fabric(words: [Str]) -> Fabric {
@@ -100,6 +105,7 @@ fn read_fabric(words: [Str]) -> Fabric {
 
   motif_across = settings.optional_length("motif.across")
   motif_along = settings.optional_length("motif.along")
+  gap = settings.optional_length("gap") else 0
   settings.finish()
   motif: Point? = match (motif_across, motif_along) {
     (some(x), some(y)) => Point { x, y }
@@ -107,7 +113,7 @@ fn read_fabric(words: [Str]) -> Fabric {
     else => fail BadLine { message: "give both motif.across= and motif.along=, or neither" }
   }
 
-  Fabric { width, repeat: Repeat { across, along, kind }, motif }
+  Fabric { width, repeat: Repeat { across, along, kind }, motif, gap }
 }
 
 fn read_allowance(edit settings: Settings, edge: Side, general: Length?) -> Length {

@@ -36,6 +36,11 @@ test "a fabric gives both of a motif's figures, or neither" {
   }
 }
 
+test "a fabric's gap is 0 unless it's given" {
+  expect read("{fabric_line} gap=0.5\n{seat_line}").fabric.gap == 50_000
+  expect read("{fabric_line} {each("", "gap=0")}\n{seat_line}").fabric.gap == 0
+}
+
 test "a seam with no marks joins the middles, and lines can come in any order" {
   job = read("\u{feff}seam seat.top seat.left # note\r\n\r\n\t{seat_line}\r\n{fabric_line}")
   expect job.seams[0].first.distance == 3_000_000

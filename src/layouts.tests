@@ -53,13 +53,12 @@ test "marks that line up aren't enough if the pattern runs opposite ways" {
 // that's 36 by 36.
 fn leaves_gap(gap: Str, x: Int, y: Int) -> Bool {
   job = job_file.read("""
-    fabric width=36 across=10 along=8 repeat=straight
+    fabric width=36 across=10 along=8 repeat=straight gap={gap}
     panel a width=8 height=8 nap=down allowance=1
     panel b width=8 height=8 nap=down allowance=1
     """)
-  fabric = jobs.Fabric { ..job.fabric, gap: lengths.read(gap) else panic("it's a length") }
   layout = Layout { cuts: [square(13, 13, 10), square(x, y, 10)], length: ticks(36) }
-  is_sound(Job { ..job, fabric }, layout)
+  is_sound(job, layout)
 }
 
 test "cuts need the whole gap between them on any side, and none at the fabric's edges" {

@@ -21,7 +21,7 @@ const lost_output_code: u8 = 3
 // Lays out upholstery panels on a roll, with the nap right and the pattern matched at every seam.
 // The job is read from FILE, or from standard input, and has lines like these:
 //
-//   fabric width=137 across=32 along=45 repeat=half-drop motif.across=68.5 motif.along=8
+//   fabric width=137 across=32 along=45 repeat=half-drop gap=0.5 motif.across=68.5 motif.along=8
 //   panel back width=60 height=70 nap=down allowance=1.5 allowance.bottom=5
 //   panel seat width=60 height=55 nap=down allowance=2
 //   seam back.bottom seat.top

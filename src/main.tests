@@ -123,9 +123,9 @@ test "a seam that joins two panels at one corner is a mistake in the job" with s
   })
 }
 
-fn listed(length: Str, rows: Str) -> CommandResult {
+fn listed(length: Str, rows: Str, width: Int = 64, percent: Str = "96.9") -> CommandResult {
   stdout = """
-    Length {length}, width 64, 96.9% used
+    Length {length}, width {width}, {percent}% used
 
     Lay the fabric face up, with its nap running down. Measure from its top left corner
     to the top left corner of each cut. The sizes include the seam allowances.
@@ -358,5 +358,98 @@ test "a motif line needs the fabric to say where its motifs are" with scenarios 
   with_tool(() => {
     expect run_on_roll("width=70 repeat=straight", "{tall_panel}\nmotif a")
       == CommandResult { exit_code: 2, stderr: "cutplan: line 3: {message}\n" }
+  })
+}
+
+// The panels are named a, b and so on.
+fn run_with_gap(fabric: Str, panels: [Str]) -> CommandResult {
+  var job = "fabric across=20 along=30 repeat=straight {fabric}\n"
+  for at, panel in panels { job.add("panel {["a", "b", "c"][at]} {panel} allowance=2\n") }
+  run_command("", input: job)
+}
+
+test "a gap between cuts counts in the length, but not in their sizes or the share used"
+    with scenarios {
+  (gap, along, length, percent) = each((1, 32, "56", "98.2"), (0, 31, "55", "100.0"))
+  rows = """
+    panel  across  along  width  length  top faces
+    a           0      0     64      31  up
+    b           0     {along}     64      24  up
+    """
+  with_tool(() => {
+    expect run_with_gap("width=64 gap={gap}", [upright, "width=60 height=20 nap=down"])
+      == listed(length, rows, percent: percent)
+  })
+}
+
+test "cuts lie side by side for just as long as the gap fits between them" with scenarios {
+  panels = ["width=30 height=27 nap=down", "width=26 height=27 nap=down"]
+  side_by_side = """
+    panel  across  along  width  length  top faces
+    a           0      0     34      31  up
+    b          35      0     30      31  up
+    """
+  end_to_end = """
+    panel  across    along  width  length  top faces
+    a           0        0     34      31  up
+    b           0  32.0001     30      31  up
+    """
+  with_tool(() => {
+    expect run_with_gap("width=65 gap=1", panels)
+      == listed("31", side_by_side, width: 65, percent: "98.5")
+    expect run_with_gap("width=65 gap=1.0001", panels)
+      == listed("63.0001", end_to_end, width: 65, percent: "48.4")
+  })
+}
+
+test "no gap is left at the fabric's sides or ends" with scenarios {
+  rows = """
+    panel  across  along  width  length  top faces
+    a           0      0     64      31  up
+    """
+  with_tool(() => {
+    expect run_with_gap("width=64 gap=100", [upright]) == listed("31", rows, percent: "100.0")
+  })
+}
+
+test "the gap is the same whichever way a panel lies" with scenarios {
+  panels = [upright, "width=20 height=60 nap=left", "width=60 height=10 nap=up"]
+  rows = """
+    panel  across  along  width  length  top faces
+    a           0      0     64      31  up
+    b           0  31.25     64      24  left
+    c           0   55.5     64      14  down
+    """
+  with_tool(() => {
+    expect run_with_gap("width=64 gap=0.25", panels) == listed("69.5", rows, percent: "99.3")
+  })
+}
+
+test "a gap that's a bad number or is given twice is a mistake in the job" with scenarios {
+  rule = "gap must be a number from 0 to 1000000 with at most 4 decimal places"
+  (gap, message) = each(("gap=-1", "{rule}, not \"-1\""), ("gap=1 gap=2", "gap is given twice"))
+  with_tool(() => {
+    expect run_with_gap("width=64 {gap}", [upright])
+      == CommandResult { exit_code: 2, stderr: "cutplan: line 1: {message}\n" }
+  })
+}
+
+test "the widest gap stays exact on the widest fabric" with scenarios {
+  with_tool(() => {
+    list = run_with_gap("width=1000000 gap=1000000", [upright, upright]).stdout
+    expect list.starts_with("Length 1000062, width 1000000,")
+  })
+}
+
+// Matching leaves 6 between these cuts when they're side by side, and the next match is 10 further.
+test "a matched cut stays put if it has room for the gap, and else moves to the next match"
+    with scenarios {
+  with_tool(() => {
+    expect run_command("", input: pair.replace("fabric", "fabric gap=6")) == run_command("pair.job")
+    expect run_command("", input: pair.replace("fabric", "fabric gap=6.0001")).stdout.ends_with("""
+      a           0      0     22      32  up
+      b          38    6.5     26      26  up
+
+      """)
   })
 }

@@ -36,6 +36,7 @@ expect_text err 'no such file or folder'
 
 expect_exit 0 "$PROGRAM" --help
 expect_text out usage
+expect_text out gap=
 expect_text out motif.across=
 expect_text out 'motif back'
 
