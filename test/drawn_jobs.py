@@ -157,6 +157,7 @@ class Job:
         self.panels = [Panel(f"p{i}", rng) for i in range(count)]
         self.seams = []
         self.center, self.motifs = None, []
+        self.blade_gap = 0
         for at, panel in list(enumerate(self.panels))[1:]:
             if rng.random() < 0.8:
                 other = self.panels[rng.randrange(max(0, at - 5), at)]
@@ -219,6 +220,10 @@ class Job:
         self.sew_on(first, Mark(panel, near, start), rng)
         self.seams.append(Seam(rng.sample([Mark(panel, far, start + slant), last], 2), closes_loop=True))
 
+    def with_gap(self, gap):
+        self.blade_gap = Fraction(gap)
+        return self
+
     def with_center(self, seed):
         """Says where one motif is, which may be well beyond the first repeat."""
         rng = random.Random(seed)
@@ -256,6 +261,8 @@ class Job:
         pattern = f"across={written(self.across)} along={written(self.along)} repeat={self.kind}"
         if self.center:
             pattern += f" motif.across={written(self.center[0])} motif.along={written(self.center[1])}"
+        if self.blade_gap:
+            pattern += f" gap={written(self.blade_gap)}"
         return f"fabric width={written(self.width)} {pattern}"
 
     def text(self):

@@ -98,4 +98,5 @@ for seed in range(20):
     compare(Job(seed, 1 + seed), effort=seed % 2)
     compare(Job(seed, 1 + seed).with_center(seed), effort=0)
     compare(Job(seed, 1 + seed).with_motifs(seed), effort=0)
+    compare(Job(seed, 1 + seed).with_gap(Fraction(1 + seed, 8)), effort=0)
 compare(Job(0, 1_000), effort=0)

@@ -26,10 +26,11 @@ def measure(job, effort):
     assert starts == sorted(starts)
     assert starts[0][0] < job.along if job.motifs else starts[0][0] == 0
 
-    crossing = []
+    # A cut has to be the gap across from any that end less than the gap before it starts.
+    crossing, gap = [], job.blade_gap
     for x, y, width, length, _ in sorted(cuts.values(), key=lambda cut: cut[1]):
-        crossing = [(left, right, bottom) for left, right, bottom in crossing if bottom > y]
-        assert all(right <= x or x + width <= left for left, right, _ in crossing), (x, y)
+        crossing = [(left, right, bottom) for left, right, bottom in crossing if y - bottom < gap]
+        assert all(x - right >= gap or left - (x + width) >= gap for left, right, _ in crossing), (x, y)
         crossing.append((x, x + width, y + length))
 
     for seam in job.seams:
