@@ -156,6 +156,23 @@ pub spec fn follows_rules(job: Job, layout: Layout) -> Bool {
     and every motif in job.motifs { motif_is_right(job, cuts, motif) }
 }
 
+// A blade at `blade` is at most `slip` off one cut, across and along, and is inside the other.
+spec fn bites(blade: Point, slip: Int, cutting: Rect, other: Rect) -> Bool {
+  cutting.left - slip <= blade.x <= cutting.right + slip
+    and cutting.top - slip <= blade.y <= cutting.bottom + slip
+    and other.left < blade.x < other.right
+    and other.top < blade.y < other.bottom
+}
+
+// The blade can wander this far from any cut, in any direction, and take no bite out of another.
+pub spec fn forgives_slip(layout: Layout, slip: Int) -> Bool {
+  every i, cutting in layout.cuts {
+    every j, other in layout.cuts {
+      every blade: Point { i == j or not bites(blade, slip, cutting.area, other.area) }
+    }
+  }
+}
+
 fn is_cut_for(panel: Panel, cut: Cut) -> Bool {
   claim result == (nap_is_right(panel, cut) and size_is_right(panel, cut))
 

@@ -7,6 +7,7 @@ import ./refusals
 // Fails with NoLayout if there's no way to cut the job. `work` limits the search for a short one.
 pub fn plan(job: Job, work: Int) -> Layout {
   claim if succeeds { follows_rules(job, result) }
+  claim if succeeds { layouts.forgives_slip(result, job.fabric.gap) }
   claim if fails refusal { refusals.is_true_of(job, refusal) }
 
   // A job that can be cut is never refused.
