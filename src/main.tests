@@ -453,3 +453,23 @@ test "a matched cut stays put if it has room for the gap, and else moves to the 
       """)
   })
 }
+
+fn length_of(job: Str) -> Text {
+  summary = run_command("", input: job).stdout.cut(',').0
+  summary.strip_prefix("Length ") else panic("the job has no layout")
+}
+
+test "joined cuts don't sit further along than they need to" with scenarios {
+  job = """
+    fabric width=137 across=10 along=64 repeat=half-drop gap=1
+    panel p0 width=47 height=51 nap=down allowance=1
+    panel p1 width=118 height=48 nap=down allowance=2
+    panel p2 width=45 height=50 nap=down allowance=1
+    panel p3 width=43 height=46 nap=down allowance=2
+    panel p4 width=91 height=66 nap=down allowance=2
+    seam p1.bottom p2.top
+    seam p2.bottom p3.top
+    seam p3.right p4.left
+    """
+  with_tool(() => { expect length_of(job) == "232" })
+}
