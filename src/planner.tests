@@ -1,3 +1,4 @@
+import graph
 import random
 import ./conflicts { Conflict, NoLayout }
 import ./geometry { Point, Rect, Side }
@@ -136,8 +137,8 @@ fn check_conflict(job: Job, conflict: Conflict) {
   }
 }
 
-// No contradiction is held back, so none is left without the last line that each conflict names.
-fn check_all_are_named(job: Job, refusal: NoLayout) {
+// Leaves out the last line that each contradiction names.
+fn without_blamed(job: Job, refusal: NoLayout) -> Job {
   blamed = refusal.conflicts.filter_map(conflict => match conflict {
     :turned(seam) => some(seam)
     :open_loop(seams, _) => seams.last()
@@ -149,7 +150,12 @@ fn check_all_are_named(job: Job, refusal: NoLayout) {
     not refusal.conflicts.any(each => each is :clash(_, _, second, _) and second == at)
   })
 
-  expect plan(with_only(widened(job), rest, motifs), 0) succeeds
+  with_only(job, rest, motifs)
+}
+
+// No contradiction is held back, so none is left without the lines that are blamed.
+fn check_all_are_named(job: Job, refusal: NoLayout) {
+  expect plan(without_blamed(widened(job), refusal), 0) succeeds
 }
 
 // Returns what came of the job, so that a test can see that every kind of answer was tried.
@@ -204,6 +210,43 @@ test "a cut with no match can't move any further up or left" (seed: Int, gap: Ti
     for step in [Point { x: 1, y: 0 }, Point { x: 0, y: 1 }] {
       var moved = copy layout
       moved.cuts[at].area = Rect.at(cut.area.corner().minus(step), job.panels[at].cut_size())
+      expect not is_sound(job, moved)
+    }
+  }
+}
+
+// A job that can be cut, with any contradictions taken out. Its repeat is longer than its panels,
+// so where a group lies in the pattern makes a difference to the length.
+fn job_to_pack(seed: Int, max_panels: Int, has_motifs: Bool) -> Job {
+  var rng = random.stream(seed, 2), job = tiny_job(seed, max_panels)
+  if has_motifs { job = with_tiny_motifs(job, seed) }
+  job.fabric.repeat.along = 2 * rng.between(4, 10)
+  job = with_gap(widened(job), rng.below(3))
+  without_blamed(job, NoLayout { conflicts: reasons_against(job) })
+}
+
+// A panel, and all that seams lead to from it.
+fn joined_to(job: Job, panel: Size) -> Set<Size> {
+  graph.reachable([panel], from => job.seams.filter_map(seam => {
+    (a, b) = (seam.first.panel, seam.second.panel)
+    if a == from { some(b) } else if b == from { some(a) } else { none }
+  }))
+}
+
+test "no lone cut or group of joined cuts has room to slide up, unless it has a motif line" {
+  (max_panels, has_motifs) = (each(8, 60), each(false, true))
+  for seed in 0..300 {
+    job = job_to_pack(seed, max_panels, has_motifs)
+    layout = plan(job, 20_000)
+    for panel in 0..job.panels.size {
+      group = joined_to(job, panel)
+      if job.motifs.any(motif => group.has(motif.panel)) { continue }
+      var moved = copy layout
+      for at in group {
+        moved.cuts[at].area.top -= 1
+        moved.cuts[at].area.bottom -= 1
+      }
+
       expect not is_sound(job, moved)
     }
   }
