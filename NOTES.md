@@ -16,7 +16,9 @@ None.
    every seam still matched.
 10. If that can't be done, I'm told which lines are involved, and get no layout.
 11. No two cuts are ever closer than the gap that I asked for.
-12. A job with no gap, or with `gap=0`, gets exactly the answer that it got before there were gaps.
+12. A job with no gap gets exactly the same answer as with `gap=0`.
+13. However a layout is shortened, every seam matches, every motif lands where I asked, and the gap is
+    kept.
 
 ## Other rules
 - `across` is the distance from one column of motifs to the next, so in a half-drop a motif comes back
@@ -29,6 +31,8 @@ None.
 - A match is exact. A loop of seams that misses by 0.0001 is a contradiction, so a repeat of a third of
   137, written as 45.6667, never closes a loop of 137.
 - More effort doesn't always give a shorter layout, since each effort is a search of its own.
+- No lone cut or whole group of joined cuts has room to slide straight up, unless a motif line holds it
+  along the roll. One that only has to be in a column of motifs slides like any other.
 - A job of more than 60 panels is never longer than one search of it all would make it, and can take
   about four times as long as that search, even where its batches gain nothing.
 - Batches follow the order of the job's panels, so mixing up the lines of different pieces of furniture

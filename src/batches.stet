@@ -105,6 +105,6 @@ pub fn shortest(order: Pieces, work: Int) -> Packing {
   batches = split(order)
   if batches.any(batch => 2 * batch.positions.size > order.all.size) { return mixed }
 
-  batched = pack_in_turn(batches, work)
+  batched = pack_in_turn(batches, work).slid_up(order)
   if batched.length < mixed.length { batched } else { mixed }
 }

@@ -30,6 +30,11 @@ pub fn Rect.overlaps(self, other: Rect) -> Bool {
   @left < other.right and other.left < @right and @top < other.bottom and other.top < @bottom
 }
 
+// Returns true if this rectangle would run into the other by sliding up.
+pub fn Rect.is_straight_below(self, other: Rect) -> Bool {
+  other.bottom <= @top and @left < other.right and other.left < @right
+}
+
 pub fn Rect.contains(self, other: Rect) -> Bool {
   @left <= other.left and other.right <= @right and @top <= other.top and other.bottom <= @bottom
 }

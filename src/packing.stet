@@ -26,6 +26,41 @@ pub fn Packing.layout(self, job: Job) -> Layout {
   Layout { cuts, length: @length - job.fabric.gap }
 }
 
+// Slides each group straight up the roll as far as it will go, unless a motif holds it. A group
+// that moves as a whole keeps its matches.
+pub fn Packing.slid_up(self, pieces: Pieces) -> Packing {
+  areas = List.filled_by(@corners.size, at => Rect.at(@corners[at], pieces.all[at].size))
+  var slides = List.filled(pieces.groups.size, Int.max_value())
+  for at, piece in pieces.all {
+    room = if pieces.groups[piece.group].is_pinned_along() { 0 } else { areas[at].top }
+    slides[piece.group] = min(slides[piece.group], room)
+  }
+
+  // A group can go as far as one that's above it does, plus the room between them. That's a
+  // shortest path, so this is Dijkstra's algorithm. Moving one group at a time would leave those
+  // that interlock holding each other back.
+  var waiting = List.filled_by(slides.size, group => group)
+  while waiting.find_min_by(group => slides[group]) is some(next) {
+    settled = waiting.swap_remove(next)
+    for member in pieces.groups[settled].members {
+      upper = areas[member]
+      for at, lower in areas {
+        if not lower.is_straight_below(upper) { continue }
+        group = pieces.all[at].group
+        slides[group] = min(slides[group], slides[settled] + lower.top - upper.bottom)
+      }
+    }
+  }
+
+  var moved = Packing { ..self, length: 0 }
+  for at, piece in pieces.all {
+    moved.corners[at].y -= slides[piece.group]
+    moved.length = max(moved.length, moved.corners[at].y + piece.size.y)
+  }
+
+  moved
+}
+
 // Placing a piece takes about as long as looking at this many free rectangles.
 const work_per_piece = 20
 

@@ -1,5 +1,7 @@
 import random
+import ./job_file
 import ./jobs
+import ./lengths { ticks_per_unit }
 
 // Returns the first corner, in reading order, that matches `target` and is clear of the other cuts.
 fn first_fit(fabric: jobs.Fabric, taken: [Rect], size: Point, target: Point) -> Point {
@@ -40,4 +42,23 @@ test "each piece goes in the first place that trying every position finds" (seed
   start = taken.map(cut => cut.top).min() else panic("there are cuts")
   expect packed.corners == taken.map(cut => Point { x: cut.left, y: cut.top - start })
   expect packed.length == taken.map(cut => cut.bottom - start).max()
+}
+
+// From the top down, these lie a1, b1, a2, b2, with nothing between them.
+test "groups that interlock slide up together, as far as the first cut that's held" {
+  pieces = Pieces(job_file.read("""
+    fabric width=10 across=10 along=20 repeat=straight motif.across=5 motif.along=7
+    panel held width=10 height=10 nap=down allowance=0
+    panel a1 width=10 height=10 nap=down allowance=0
+    panel b1 width=10 height=10 nap=down allowance=0
+    panel a2 width=10 height=10 nap=down allowance=0
+    panel b2 width=10 height=10 nap=down allowance=0
+    seam a1.right a2.left
+    seam b1.right b2.left
+    motif held
+    """))
+  corners = [2, 50, 60, 70, 80].map(y => Point { x: 0, y: y * ticks_per_unit })
+  slid = Packing { corners, length: 90 * ticks_per_unit, work: 0 }.slid_up(pieces)
+  expect slid.corners.map(corner => corner.y / ticks_per_unit) == [2, 12, 22, 32, 42]
+  expect slid.length == 52 * ticks_per_unit
 }

@@ -38,6 +38,8 @@ pub fn Group.slide_to_row(self, y: Int, repeat: Repeat) -> Int {
   (pin.corner.y - y).floor_mod(repeat.row_spacing())
 }
 
+pub fn Group.is_pinned_along(self) -> Bool { @pin is not none }
+
 // Returns none unless a motif's center leaves the group only one place in the pattern.
 pub fn Group.fixed_origin(self) -> Point? {
   if @pin is some(pin) and pin.target is :center { pin.corner } else { none }

@@ -117,5 +117,9 @@ pub fn shortest(pieces: Pieces, work: Int, seed: Int = 0) -> Packing {
   budget = work / full_search_size.pow(3) * size.pow(3)
   var runs: List<Packing?> = List.filled(Measure.all.size, none)
   runs.parallel_each((index, edit run) => run = anneal(pieces, Measure.all[index], budget, seed))
-  runs.filter_map(run => run).min_by(run => run.length) else panic("there's a run for each measure")
+  best = runs.filter_map(run => run).min_by(run => run.length)
+    else panic("there's a run for each measure")
+
+  // A recipe settles a group's origin before its later pieces are placed, so it may leave room.
+  best.slid_up(pieces)
 }
