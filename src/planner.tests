@@ -252,6 +252,26 @@ test "no lone cut or group of joined cuts has room to slide up, unless it has a 
   }
 }
 
+table opposite_nap(nap: Nap) -> Nap {
+  :down  => :up
+  :up    => :down
+  :left  => :right
+  :right => :left
+}
+
+test "a job of up to eight panels takes the same length with every nap reversed" {
+  work = each(0, 20_000)
+  for seed in 0..1000 {
+    job = job_to_pack(seed, max_panels: 8, has_motifs: false)
+    panels = job.panels.map(panel => Panel { ..panel, nap: opposite_nap(panel.nap) })
+    length = plan(job, work).length
+    expect plan(Job { ..job, panels }, work).length == length
+
+    // That mustn't come from settling for the longer of the two.
+    expect length <= batches.shortest(Pieces(job), work).layout(job).length
+  }
+}
+
 test "the tiny jobs reach every kind of answer" {
   var answers = Map<Text, Int>()
   for seed in 0..1000 {
