@@ -33,6 +33,8 @@ None.
 - More effort doesn't always give a shorter layout, since each effort is a search of its own.
 - No lone cut or whole group of joined cuts has room to slide straight up, unless a motif line holds it
   along the roll. One that only has to be in a column of motifs slides like any other.
+- A job of up to eight panels with no motif line takes the same length with every nap reversed. Its
+  cuts may then lie against the fabric's right side, with the spare width on the left.
 - A job of more than 60 panels is never longer than one search of it all would make it, and can take
   about four times as long as that search, even where its batches gain nothing.
 - Batches follow the order of the job's panels, so mixing up the lines of different pieces of furniture

@@ -15,6 +15,13 @@ pub table Nap | turn: Turn {
   left        | :three_quarters
 }
 
+table reversed(nap: Nap) -> Nap {
+  :down  => :up
+  :right => :left
+  :up    => :down
+  :left  => :right
+}
+
 pub data Allowances { top: Length, right: Length, bottom: Length, left: Length }
 
 // The width and height are the finished ones, between the stitching lines.
@@ -74,6 +81,10 @@ pub fn Panel.mark_in_cut(self, mark: Mark) -> Point {
 fn Panel.point_in_cut(self, finished: Point) -> Point {
   upright = finished.plus(Point { x: @allowances.left, y: @allowances.top })
   @nap.turn.point(upright, @upright_cut_size())
+}
+
+pub fn Job.with_naps_reversed(self) -> Job {
+  Job { ..self, panels: @panels.map(panel => Panel { ..panel, nap: reversed(panel.nap) }) }
 }
 
 pub fn Job.pin(self, motif: Motif) -> Pin {

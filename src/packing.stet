@@ -26,6 +26,16 @@ pub fn Packing.layout(self, job: Job) -> Layout {
   Layout { cuts, length: @length - job.fabric.gap }
 }
 
+// Turns the whole packing half round, which reverses every nap. That keeps every match, since the
+// pattern repeats after a step exactly when it does after the opposite one. It doesn't keep motifs
+// in place.
+pub fn Packing.turned_round(self, pieces: Pieces) -> Packing {
+  far_corner = Point { x: pieces.width_to_fill(), y: @length }
+  corners =
+    List.filled_by(@corners.size, at => far_corner.minus(@corners[at].plus(pieces.all[at].size)))
+  Packing { ..self, corners }
+}
+
 // Slides each group straight up the roll as far as it will go, unless a motif holds it. A group
 // that moves as a whole keeps its matches.
 pub fn Packing.slid_up(self, pieces: Pieces) -> Packing {
