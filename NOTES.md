@@ -36,7 +36,10 @@ None.
 - A job of up to eight panels with no motif line takes the same length with every nap reversed. Its
   cuts may then lie against the fabric's right side, with the spare width on the left.
 - A job of more than 60 panels is never longer than one search of it all would make it, and can take
-  about four times as long as that search, even where its batches gain nothing.
+  four to six times as long as that search, even where its batches gain nothing.
+- Several sizes of batch are only tried if more than half of an order's panels are exact copies of one
+  piece of furniture, one after another. The sizes are as many copies as make up to 20 panels, or at
+  least one, and then one, two and three more, so long as that's at most 60 panels.
 - Batches follow the order of the job's panels, so mixing up the lines of different pieces of furniture
   can lengthen a large order.
 - A motif line fixes the place in the pattern of its panel, and of all that are joined to it by seams.

@@ -13,7 +13,11 @@ const max_small_job_size = 60
 // The search comes close to the best with this many pieces.
 const usual_batch_size = 20
 
-// Between them, the batches get the work of this many searches, however large the order is.
+// An order of copies also tries batches with up to this many more of them than usual.
+const max_extra_copies = 3
+
+// Between them, the batches get the work of about this many searches, however large the order is.
+// Each size of batch that's tried gets at least one.
 const searches_per_order = 3
 
 // `positions` has the place in the whole order of each of its pieces.
@@ -32,15 +36,40 @@ fn furniture_size(groups: [Group]) -> Size? {
   none
 }
 
+// If most of an order is exact copies of one piece of furniture, in an unbroken run, returns how
+// many pieces each of those has.
+fn copy_size(order: Pieces) -> Size? {
+  groups = order.groups.map(group => order.only(group.members))
+  for period in 1..=min(groups.size / 2, max_small_job_size) {
+    var copied = 0
+    for at in period..groups.size {
+      copied = if groups[at] == groups[at - period] { copied + groups[at].all.size } else { 0 }
+      size = groups[at - period..at].sum(group => group.all.size)
+      if size <= min(copied, max_small_job_size) and 2 * (size + copied) > order.all.size {
+        return size
+      }
+    }
+  }
+
+  none
+}
+
 // Batches that each hold whole pieces of furniture have the same mix of large and small panels.
-fn batch_size(groups: [Group]) -> Size {
-  size = furniture_size(groups) else return usual_batch_size
-  size * max(usual_batch_size / size, 1)
+fn batch_size(furniture: Size) -> Size { furniture * max(usual_batch_size / furniture, 1) }
+
+// Returns the sizes of batch to try. Whatever a batch wastes at its end is wasted again by each
+// that's like it, and one more copy may fill that up. Unlike batches can't share a search, so
+// there's only the work for one size of those.
+fn batch_sizes(order: Pieces) -> List<Size> {
+  size = copy_size(order)
+    else return [furniture_size(order.groups).map(batch_size) else usual_batch_size]
+  List
+    .filled_by(max_extra_copies + 1, extra => Size(batch_size(size) + extra * size))
+    .filter(limit => limit <= max_small_job_size)
 }
 
 // Keeps to the job's order. A group that's too large for a batch gets one to itself.
-fn split(order: Pieces) -> List<Batch> {
-  limit = batch_size(order.groups)
+fn split(order: Pieces, limit: Size) -> List<Batch> {
   var filled = List<List<Size>>()
   for group in order.groups {
     if edit filled.last() is some(last) and last.size + group.members.size <= limit {
@@ -56,30 +85,41 @@ fn split(order: Pieces) -> List<Batch> {
   })
 }
 
-// Spends the share of the order's searches that's due to `part` of its `size` pieces. Starting
-// again does better than searching longer. The first search is the one that these pieces would get
-// as a job of their own, so with a large enough share they never do worse than that.
-fn search_with_share(pieces: Pieces, work: Int, part: Size, size: Size) -> Packing {
-  searches = searches_per_order * part / size
-  if searches == 0 {
-    return search.shortest(pieces, work / size * searches_per_order * part)
+// Spends the share of some searches that's due to `part` of `size` pieces. Starting again does
+// better than searching longer. The first search is the one that these pieces would get as a job of
+// their own, so with a large enough share they never do worse than that. A few odd pieces shouldn't
+// cost them that search, so three quarters of one counts as a whole.
+fn search_with_share(pieces: Pieces, work: Int, searches: Size, part: Size, size: Size) -> Packing {
+  whole_searches = (searches * part + size / 4) / size
+  if whole_searches == 0 {
+    return search.shortest(pieces, work / size * searches * part)
   }
 
-  tries = List.filled_by(searches, seed => search.shortest(pieces, work, seed))
+  tries = List.filled_by(whole_searches, seed => search.shortest(pieces, work, seed))
   tries.min_by(packed => packed.length) else panic("there's at least one search")
 }
 
 // Lays the batches end to end. Those that are alike pool their work, and get the same packing.
-fn pack_in_turn(batches: [Batch], work: Int) -> Packing {
-  var copies = Map<Pieces, Int>(), found = Map<Pieces, Packing>()
+// `found` keeps that, since what's left over from one size of batch is often another size's batch.
+fn pack_in_turn(
+  batches: [Batch],
+  work: Int,
+  searches: Size,
+  edit found: Map<Pieces, Packing>,
+) -> Packing {
+  var copies = Map<Pieces, Int>()
   for batch in batches { copies.increment(batch.pieces) }
 
   size = batches.sum(batch => batch.positions.size)
+  to_search = batches.sum(batch => if found.has(batch.pieces) { 0 } else { batch.positions.size })
   var whole = Packing { corners: List.filled(size, Point { x: 0, y: 0 }), length: 0, work: 0 }
   for batch in batches {
     pieces = batch.pieces
     part = pieces.all.size * copies[pieces]
-    packed = found.get_or_insert_by(pieces, () => search_with_share(pieces, work, part, size))
+    packed = found.get_or_insert_by(
+      pieces,
+      () => search_with_share(pieces, work, searches, part, to_search),
+    )
 
     // Any bare fabric at the start of the batch can lie over the end of the one before.
     bare = packed.corners.map(corner => corner.y).min() else panic("a batch has pieces")
@@ -102,9 +142,13 @@ pub fn shortest(order: Pieces, work: Int) -> Packing {
   if order.all.size <= max_small_job_size { return mixed }
 
   // A batch with most of the job in it would only repeat that search, which can be slow.
-  batches = split(order)
-  if batches.any(batch => 2 * batch.positions.size > order.all.size) { return mixed }
+  if order.groups.any(group => 2 * group.members.size > order.all.size) { return mixed }
 
-  batched = pack_in_turn(batches, work).slid_up(order)
+  limits = batch_sizes(order)
+  searches = searches_per_order.ceil_div(limits.size)
+  var found = Map<Pieces, Packing>()
+  tries = limits.map(limit => pack_in_turn(split(order, limit), work, searches, edit found))
+  best = tries.min_by(packed => packed.length) else panic("the usual size is always tried")
+  batched = best.slid_up(order)
   if batched.length < mixed.length { batched } else { mixed }
 }

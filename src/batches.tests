@@ -27,19 +27,42 @@ fn drawn_width(edit rng: random.Rng) -> Int {
   if rng.chance(0.8) { 18 } else { 31 }
 }
 
-fn batch_sizes(chain_sizes: [Int]) -> List<Size> {
-  split(Pieces(chains(chain_sizes))).map(batch => batch.positions.size)
+fn usual_split(order: Pieces) -> List<Batch> { split(order, batch_sizes(order)[0]) }
+
+fn split_sizes(chain_sizes: [Int]) -> List<Size> {
+  usual_split(Pieces(chains(chain_sizes))).map(batch => batch.positions.size)
+}
+
+fn packed_in_turn(batches: [Batch], work: Int) -> Packing {
+  var found = Map<Pieces, Packing>()
+  pack_in_turn(batches, work, searches_per_order, edit found)
 }
 
 test "a batch holds whole pieces of furniture, where the order repeats" {
-  expect batch_sizes([2, 11, 2, 11, 2, 11]) == [13, 13, 13]
-  expect batch_sizes([1, 5, 1, 5, 1, 5, 1, 5]) == [18, 6]
-  expect batch_sizes([9, 8, 7, 9, 8, 7, 9]) == [24, 24, 9]
+  expect split_sizes([2, 11, 2, 11, 2, 11]) == [13, 13, 13]
+  expect split_sizes([1, 5, 1, 5, 1, 5, 1, 5]) == [18, 6]
+  expect split_sizes([9, 8, 7, 9, 8, 7, 9]) == [24, 24, 9]
 }
 
 test "any other order is split as its groups come, and no group is split" {
-  expect batch_sizes([9, 8, 3, 1, 25, 2, 2]) == [20, 1, 25, 4]
-  expect batch_sizes([50, 11, 50, 11]) == [50, 11, 50, 11]
+  expect split_sizes([9, 8, 3, 1, 25, 2, 2]) == [20, 1, 25, 4]
+  expect split_sizes([50, 11, 50, 11]) == [50, 11, 50, 11]
+}
+
+fn sizes_tried(chain_sizes: [Int], seed: Int? = none) -> List<Size> {
+  batch_sizes(Pieces(chains(chain_sizes, seed)))
+}
+
+test "an order of copies also tries batches with a few more, while one search can manage them" {
+  expect sizes_tried(List.filled(9, 4)) == [20, 24, 28, 32]
+  expect sizes_tried([2, 13, 2, 13, 2, 13]) == [15, 30, 45, 60]
+  expect sizes_tried([9, 8, 7, 9, 8, 7, 9]) == [24, 48]
+}
+
+test "copies are found among other panels, so long as they're most of the order" {
+  expect sizes_tried([1, 2, 13, 2, 13, 2, 13, 5, 1]) == [15, 30, 45, 60]
+  expect sizes_tried([2, 13, 2, 13, 9, 8, 7, 6]) == [20]
+  expect sizes_tried(List.filled(9, 9), seed: 1) == [18]
 }
 
 fn is_sound(job: Job, packed: Packing) -> Bool { layouts.is_sound(job, packed.layout(job)) }
@@ -52,12 +75,12 @@ test "batches follow every rule, however their groups are interleaved" (seed: In
   }
 
   job = chains(sizes, seed)
-  expect is_sound(job, pack_in_turn(split(Pieces(job)), 100_000))
+  expect is_sound(job, packed_in_turn(usual_split(Pieces(job)), 100_000))
 }
 
 test "panels of the same sizes don't share a layout unless their seams are the same too" {
   job = chains([20, 10, 10, 19, 1, 20])
-  expect is_sound(job, pack_in_turn(split(Pieces(job)), 0))
+  expect is_sound(job, packed_in_turn(usual_split(Pieces(job)), 0))
 }
 
 test "an order gets the same answer each time, and is never longer than one search makes it" (
@@ -97,7 +120,7 @@ test "batches keep their motifs in place, whichever of them have motif lines" (s
   }
 
   job = with_motifs(chains(List.filled(8, 20)), wanted)
-  expect is_sound(job, pack_in_turn(split(Pieces(job)), 100_000))
+  expect is_sound(job, packed_in_turn(usual_split(Pieces(job)), 100_000))
 }
 
 test "a batch's bare start can lie over the end of the batch before it" {
@@ -109,7 +132,7 @@ test "a batch's bare start can lie over the end of the batch before it" {
     """)
   order = Pieces(with_motifs(pair, [(0, 2, 2), (1, 2, 1)]))
   batches = [0, 1].map(at => Batch { positions: [Size(at)], pieces: order.only([Size(at)]) })
-  expect pack_in_turn(batches, 0).corners.map(corner => corner.y / ticks_per_unit) == [4, 11]
+  expect packed_in_turn(batches, 0).corners.map(corner => corner.y / ticks_per_unit) == [4, 11]
 }
 
 fn with_gap(job: Job, units: Int) -> Job {
@@ -120,7 +143,7 @@ test "batches leave the gap between them too, with their motifs still in place" 
   var rng = random.new(seed)
   job = with_gap(chains(List.filled(8, 11), seed), rng.between(1, 9))
   for tried in [job, with_motifs(job, [(rng.below(job.panels.size), 1, 2)])] {
-    expect is_sound(tried, pack_in_turn(split(Pieces(tried)), 100_000))
+    expect is_sound(tried, packed_in_turn(usual_split(Pieces(tried)), 100_000))
   }
 }
 
@@ -128,5 +151,5 @@ test "there's just one gap between two batches, and none after the last" {
   job = with_gap(chains([1, 1]), 2)
   order = Pieces(job)
   batches = [0, 1].map(at => Batch { positions: [Size(at)], pieces: order.only([Size(at)]) })
-  expect pack_in_turn(batches, 0).layout(job).length == (7 + 2 + 7) * ticks_per_unit
+  expect packed_in_turn(batches, 0).layout(job).length == (7 + 2 + 7) * ticks_per_unit
 }
