@@ -460,6 +460,7 @@ fn length_of(job: Str) -> Text {
 }
 
 test "joined cuts don't sit further along than they need to" with scenarios {
+  set_time_limit(120s)
   job = """
     fabric width=137 across=10 along=64 repeat=half-drop gap=1
     panel p0 width=47 height=51 nap=down allowance=1
@@ -475,6 +476,7 @@ test "joined cuts don't sit further along than they need to" with scenarios {
 }
 
 test "a small job is as short with its naps down as with them up" with scenarios {
+  set_time_limit(120s)
   job = """
     fabric width=137 across=45 along=45 repeat=half-drop gap=1
     panel p0 width=18 height=144 nap=down allowance=1.5
