@@ -522,3 +522,78 @@ test "two pairs of joined panels interlock, whichever way their naps run" with s
       == listed("211", rows, percent: "93.4")
   })
 }
+
+// Panels p0, p1 and so on, of these widths. Each that's in `sewn` is sewn to the left of the next.
+fn run_on_row(widths: [Int], sewn: [Int], motifs: [Str]) -> CommandResult {
+  var job = "fabric width=137 across=20 along=30 repeat=straight motif.across=10 motif.along=10\n"
+  for at, width in widths {
+    job.add("panel p{at} width={width} height=20 nap=down allowance=1\n")
+  }
+
+  for at in sewn { job.add("seam p{at}.right p{at + 1}.left\n") }
+  for motif in motifs { job.add("motif {motif}\n") }
+  run_command("", input: job)
+}
+
+test "one wrong motif line is reported once, and the other lines that it stops are listed"
+    with scenarios {
+  with_tool(() => {
+    expect run_on_row([20, 20, 20, 20], [0, 1, 2], ["p0 left=9", "p1", "p2", "p3"]) == refused("""
+      These lines contradict each other, and the pattern misses by 1 across and 0 along:
+        line 9: motif p0 left=9
+        line 6: seam p0.right p1.left
+        line 10: motif p1
+      These motif lines can't be placed either, perhaps for the same reason:
+        line 11: motif p2
+        line 12: motif p3
+      """)
+  })
+}
+
+test "a wrong width between motif lines is reported once" with scenarios {
+  with_tool(() => {
+    expect run_on_row([20, 20, 21, 20, 20], [0, 1, 2, 3], ["p0", "p1", "p3", "p4"]) == refused("""
+      These lines contradict each other, and the pattern misses by 1 across and 0 along:
+        line 12: motif p1
+        line 8: seam p1.right p2.left
+        line 9: seam p2.right p3.left
+        line 13: motif p3
+      These motif lines can't be placed either, perhaps for the same reason:
+        line 14: motif p4
+      """)
+  })
+}
+
+test "the motif lines that are only listed come after all of the reports" with scenarios {
+  motifs = ["p0 left=9", "p1", "p2", "p3 left=9", "p4"]
+  with_tool(() => {
+    expect run_on_row([20, 20, 20, 20, 20], [0, 1, 3], motifs) == refused("""
+      These lines contradict each other, and the pattern misses by 1 across and 0 along:
+        line 10: motif p0 left=9
+        line 7: seam p0.right p1.left
+        line 11: motif p1
+      These lines contradict each other, and the pattern misses by 1 across and 0 along:
+        line 13: motif p3 left=9
+        line 9: seam p3.right p4.left
+        line 14: motif p4
+      These motif lines can't be placed either, perhaps for the same reason:
+        line 12: motif p2
+      """)
+  })
+}
+
+test "contradictions that share no line are each given in full, with no list" with scenarios {
+  with_tool(() => {
+    expect run_on_row([20, 20, 20, 20], [0, 1, 2], ["p0", "p1 left=9", "p2", "p3 left=8"])
+      == refused("""
+        These lines contradict each other, and the pattern misses by 1 across and 0 along:
+          line 9: motif p0
+          line 6: seam p0.right p1.left
+          line 10: motif p1 left=9
+        These lines contradict each other, and the pattern misses by 2 across and 0 along:
+          line 11: motif p2
+          line 8: seam p2.right p3.left
+          line 12: motif p3 left=8
+        """)
+  })
+}
