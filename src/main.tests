@@ -1,5 +1,7 @@
 // These tests run the real main on a simulated machine.
+import random
 import server/scenarios { CommandResult, run_command, start_command }
+import ./pieces
 
 const pair = """
   fabric width=70 across=10 along=8.5 repeat=half-drop
@@ -595,5 +597,69 @@ test "contradictions that share no line are each given in full, with no list" wi
           line 8: seam p2.right p3.left
           line 12: motif p3 left=8
         """)
+  })
+}
+
+// A tree of panels, with a few seams that can't be matched and many motif lines that disagree.
+fn tangled_job(seed: Int) -> Text {
+  var rng = random.new(seed), lines = List<Text>()
+  for at in 0..rng.between(2, 12) {
+    lines.push("panel p{at} width=20 height=30 nap=down allowance=1")
+    if at > 0 and rng.chance(0.9) { lines.push("seam p{rng.below(at)}.right p{at}.left") }
+    if at > 0 and rng.chance(0.1) { lines.push("seam p{rng.below(at)}.bottom@0 p{at}.top@1") }
+    if rng.chance(0.05) { lines.push("seam p{at}.top p{at}.top") }
+    for _ in 0..rng.below(3) {
+      lines.push("motif p{at} {["left=9", "top=any", "left=any top=3", "top=15"][rng.below(4)]}")
+    }
+  }
+
+  rng.shuffle(edit lines)
+  fabric = "fabric width=137 across=20 along=30 repeat=straight motif.across=10 motif.along=10"
+  "{fabric}\n{lines.join("\n")}"
+}
+
+// Strikes out reports as a reader would, going only by the lines that they print.
+fn without_repeats(reports: [Text]) -> Text {
+  var kept = List<Text>(), seen = Set<Text>(), listed_lines = List<Text>()
+  for text in reports {
+    named = text.lines()[1..].map(line => "{line}")
+    if not text.starts_with("These lines contradict") {
+      kept.push(text)
+    } else if named.any(line => seen.has(line)) {
+      listed_lines.push(named[named.size - 1])
+    } else {
+      kept.push(text)
+      seen.extend(named)
+    }
+  }
+
+  if not listed_lines.is_empty() {
+    kept.push("These motif lines can't be placed either, perhaps for the same reason:")
+    kept.append(
+      listed_lines.sorted_by(
+        line => line.cut(':').0.trim_prefix("  line ").to_int() else panic("it has a number")
+      )
+    )
+  }
+
+  kept.join("\n")
+}
+
+test "no line is in two reports of motif lines, and each that can't be placed is still named"
+    with scenarios {
+  with_tool(() => {
+    var lists = 0
+    for seed in 0..300 {
+      text = tangled_job(seed)
+      job = job_file.read(text)
+      _ = pieces.Pieces(job) catch refusal {
+        expected = without_repeats(refusal.conflicts.map(conflict => report.explain(job, conflict)))
+        expect run_command("", input: text) == refused(expected)
+        if expected.contains("either") { lists += 1 }
+        continue
+      }
+    }
+
+    expect lists >= 100
   })
 }
