@@ -19,6 +19,7 @@ None.
 12. A job with no gap gets exactly the same answer as with `gap=0`.
 13. However a layout is shortened, every seam matches, every motif lands where I asked, and the gap is
     kept.
+14. A refusal names every motif line that can't be placed along with those above it.
 
 ## Other rules
 - `across` is the distance from one column of motifs to the next, so in a half-drop a motif comes back
@@ -64,7 +65,8 @@ None.
 - An edge may be in several seams, and a panel may be sewn to itself.
 - All of the contradictions between seams and motif lines are reported together. A motif line that
   can't be placed along with those above it is shown with the nearest one above that it contradicts,
-  and the fewest seams between them. If either has `any`, the miss is 0 in that direction.
+  and the fewest seams between them. If either has `any`, the miss is 0 in that direction. A line
+  above that can't be placed itself doesn't count as a reason to refuse a later one.
 - Problems with the fabric's width are reported once there are no contradictions: first the panels that
   are too wide by themselves, and once there are none, one set of lines that pushes a panel off the
   fabric for each group of joined panels. It has a motif line only if the seams alone would fit.

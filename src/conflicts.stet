@@ -17,3 +17,44 @@ pub type Conflict =
   | pushed_off(motif: Size, seams: List<Size>, panel: Size)
 
 pub data NoLayout { conflicts: List<Conflict> }
+
+// What's said of a refusal: some of its conflicts, and just the later motif line of each other one.
+pub data Abridged { in_full: List<Conflict>, also_unplaced: List<Size> }
+
+spec fn blames(conflict: Conflict, motif: Size) -> Bool {
+  conflict is :clash(_, _, second, _) and second == motif
+}
+
+// One wrong line can contradict every other motif line in its group. So a clash isn't given in full
+// if it shares a motif line or a seam with an earlier one that is.
+pub fn NoLayout.abridged(self) -> Abridged {
+  // Nothing is made up, and no motif line that can't be placed goes unnamed.
+  claim every conflict in result.in_full { @conflicts.has(conflict) }
+  claim every motif in result.also_unplaced {
+    any conflict in @conflicts { blames(conflict, motif) }
+  }
+
+  claim every conflict in @conflicts {
+    result.in_full.has(conflict) or any motif in result.also_unplaced { blames(conflict, motif) }
+  }
+
+  var in_full = List<Conflict>(), also_unplaced = List<Size>()
+  var shown_motifs = Set<Size>(), shown_seams = Set<Size>()
+  for conflict in @conflicts {
+    if conflict is :clash(first, seams, second, _) {
+      if shown_motifs.has(first)
+          or shown_motifs.has(second)
+          or seams.any(seam => shown_seams.has(seam)) {
+        also_unplaced.push(second)
+        continue
+      }
+
+      shown_motifs.extend([first, second])
+      shown_seams.extend(seams)
+    }
+
+    in_full.push(conflict)
+  }
+
+  Abridged { in_full, also_unplaced }
+}

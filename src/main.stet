@@ -99,7 +99,12 @@ fn main() -> u8 {
 
   layout = planner.plan(job, options.effort * work_per_effort) catch refusal {
     io.print_error("cutplan: this job has no layout.")
-    for conflict in refusal.conflicts { io.print_error(report.explain(job, conflict)) }
+    reasons = refusal.abridged()
+    for conflict in reasons.in_full { io.print_error(report.explain(job, conflict)) }
+    if not reasons.also_unplaced.is_empty() {
+      io.print_error(report.list_unplaced(job, reasons.also_unplaced))
+    }
+
     return no_layout_code
   }
 

@@ -105,3 +105,8 @@ pub fn explain(job: Job, conflict: Conflict) -> Text {
         + seam_lines(job, seams)
   }
 }
+
+pub fn list_unplaced(job: Job, motifs: [Size]) -> Text {
+  "These motif lines can't be placed either, perhaps for the same reason:"
+    + motifs.map(at => motif_line(job, at)).join("")
+}
