@@ -1,4 +1,4 @@
-"""Runs $PROGRAM for the scripts, and reads its cutting list."""
+"""Runs $PROGRAM for the scripts, and reads its cutting list or its refusal."""
 import os
 import re
 import subprocess
@@ -31,3 +31,18 @@ def cutting_list(text, *options):
     cuts = {name: Cut(*map(Fraction, numbers), top_faces) for name, *numbers, top_faces in rows}
     assert len(cuts) == len(rows), "a panel is listed twice"
     return CuttingList(lines[0], *map(Fraction, totals), center, cuts)
+
+
+def contradictions(text, miss):
+    """Returns the numbers and the texts of the lines that each contradiction names, and of the motif
+    lines that are only listed."""
+    result = run(text)
+    assert (result.returncode, result.stdout) == (1, ""), result.stderr
+    reports, _, listed = result.stderr.partition("These motif lines can't be placed either, perhaps for the same reason:\n")
+    opening, *conflicts = re.split(f"These lines contradict each other, and the pattern misses by {miss}:\n", reports)
+    assert opening == "cutplan: this job has no layout.\n" and conflicts, result.stderr
+    return [named_lines(conflict) for conflict in conflicts], named_lines(listed)
+
+
+def named_lines(text):
+    return re.findall(r"  line (\d+): (.*)\n", text)

@@ -30,6 +30,10 @@ def order(example, count, narrowing=0):
     return "\n".join(job)
 
 
+def with_gap(job):
+    return job.replace("fabric", "fabric gap=0.5")
+
+
 def length_and_time(job):
     before = os.times().children_user
     length = cutting_list(job).length

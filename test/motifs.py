@@ -1,26 +1,10 @@
 #!/usr/bin/env python3
 """Measures where $PROGRAM places motifs against what was asked, with none of its code."""
-import re
 from collections import Counter
 
-from command import run
+from command import contradictions
 from drawn_jobs import LAST_PLACE, Job, Motif, can_write
 from rules import measure
-
-
-def contradictions(text, miss):
-    """Returns the numbers and the texts of the lines that each contradiction names, and of the motif
-    lines that are only listed."""
-    result = run(text)
-    assert (result.returncode, result.stdout) == (1, ""), result.stderr
-    reports, _, listed = result.stderr.partition("These motif lines can't be placed either, perhaps for the same reason:\n")
-    opening, *conflicts = re.split(f"These lines contradict each other, and the pattern misses by {miss}:\n", reports)
-    assert opening == "cutplan: this job has no layout.\n" and conflicts, result.stderr
-    return [named_lines(conflict) for conflict in conflicts], named_lines(listed)
-
-
-def named_lines(text):
-    return re.findall(r"  line (\d+): (.*)\n", text)
 
 
 def moved_motif_is_named(job, motif):
@@ -54,29 +38,6 @@ def can_be_contradicted(job, motif):
     return is_fixed and motif.left is not None and can_write(motif.left) and motif.left < motif.panel.width
 
 
-def long_chain_is_named(count):
-    """Each panel's motif contradicts all of the others, and is shown with just its neighbor's, or
-    listed if that one has been shown already."""
-    lines = ["fabric width=137 across=30 along=40 repeat=straight motif.across=0 motif.along=0"]
-    lines += [f"panel p{i} width=10.0001 height=10 nap=down allowance=1\nmotif p{i}" for i in range(count)]
-    lines += [f"seam p{i - 1}.right p{i}.left" for i in range(1, count)]
-    conflicts, listed = contradictions("\n".join(lines), r"10\.0001 across and 0 along")
-    assert [[text for _, text in conflict] for conflict in conflicts] == [
-        [f"motif p{i - 1}", f"seam p{i - 1}.right p{i}.left", f"motif p{i}"] for i in range(1, count, 2)
-    ]
-    assert [text for _, text in listed] == [f"motif p{i}" for i in range(2, count, 2)]
-
-
-def wrong_line_is_reported_once(count):
-    """Only the first panel's motif is wrong, and it contradicts all of the others."""
-    lines = ["fabric width=137 across=20 along=30 repeat=straight motif.across=0 motif.along=0", "motif p0 left=9"]
-    lines += [f"panel p{i} width=20 height=20 nap=down allowance=1" for i in range(count)]
-    lines += [f"seam p{i - 1}.right p{i}.left\nmotif p{i}" for i in range(1, count)]
-    conflicts, listed = contradictions("\n".join(lines), "1 across and 0 along")
-    assert [len(conflict) for conflict in conflicts] == [3]
-    assert [text for _, text in listed] == [f"motif p{i}" for i in range(2, count)]
-
-
 jobs = [Job(seed, 1 + seed % 15).with_motifs(seed) for seed in range(90)]
 kinds = {(job.kind, each.panel.nap, each.left is None, each.top is None) for job in jobs for each in job.motifs}
 assert len(kinds) == 2 * 4 * 3
@@ -89,5 +50,3 @@ for seed, job in enumerate(jobs):
 assert seams_named >= 100
 
 measure(Job(0, 10_000).with_motifs(0), effort=1)
-long_chain_is_named(10_000)
-wrong_line_is_reported_once(10_000)

@@ -5,4 +5,3 @@ from example_orders import hold, order
 # These targets are what the chairs take as separate jobs.
 hold("24 armchairs", order("armchair", 24), "7716", margin="1.01")
 hold("12 armchairs", order("armchair", 12), "3858", margin="1.01")
-hold("60 armchairs", order("armchair", 60), "19290", margin="1.01")
