@@ -147,8 +147,9 @@ pub fn shortest(order: Pieces, work: Int) -> Packing {
   limits = batch_sizes(order)
   searches = searches_per_order.ceil_div(limits.size)
   var found = Map<Pieces, Packing>()
-  tries = limits.map(limit => pack_in_turn(split(order, limit), work, searches, edit found))
-  best = tries.min_by(packed => packed.length) else panic("the usual size is always tried")
-  batched = best.slid_up(order)
+  tries = limits.map(
+    limit => pack_in_turn(split(order, limit), work, searches, edit found).slid_up(order)
+  )
+  batched = tries.min_by(packed => packed.length) else panic("the usual size is always tried")
   if batched.length < mixed.length { batched } else { mixed }
 }
