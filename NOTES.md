@@ -40,7 +40,8 @@ None.
   four to six times as long as that search, even where its batches gain nothing.
 - Several sizes of batch are only tried if more than half of an order's panels are exact copies of one
   piece of furniture, one after another. The sizes are as many copies as make up to 20 panels, or at
-  least one, and then one, two and three more, so long as that's at most 60 panels.
+  least one, and then one, two and three more, so long as that's at most 60 panels. An order of more
+  than 5,000 panels stops at two more.
 - Batches follow the order of the job's panels, so mixing up the lines of different pieces of furniture
   can lengthen a large order.
 - A motif line fixes the place in the pattern of its panel, and of all that are joined to it by seams.

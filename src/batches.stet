@@ -13,9 +13,6 @@ const max_small_job_size = 60
 // The search comes close to the best with this many pieces.
 const usual_batch_size = 20
 
-// An order of copies also tries batches with up to this many more of them than usual.
-const max_extra_copies = 3
-
 // Between them, the batches get the work of about this many searches, however large the order is.
 // Each size of batch that's tried gets at least one.
 const searches_per_order = 3
@@ -57,6 +54,12 @@ fn copy_size(order: Pieces) -> Size? {
 // Batches that each hold whole pieces of furniture have the same mix of large and small panels.
 fn batch_size(furniture: Size) -> Size { furniture * max(usual_batch_size / furniture, 1) }
 
+// An order of copies also tries batches with up to this many more of them than usual. The largest
+// orders try one size fewer, since small panels with motif lines would take them past a minute.
+fn max_extra_copies(order: Pieces) -> Size {
+  if order.all.size <= 5000 { 3 } else { 2 }
+}
+
 // Returns the sizes of batch to try. Whatever a batch wastes at its end is wasted again by each
 // that's like it, and one more copy may fill that up. Unlike batches can't share a search, so
 // there's only the work for one size of those.
@@ -64,7 +67,7 @@ fn batch_sizes(order: Pieces) -> List<Size> {
   size = copy_size(order)
     else return [furniture_size(order.groups).map(batch_size) else usual_batch_size]
   List
-    .filled_by(max_extra_copies + 1, extra => Size(batch_size(size) + extra * size))
+    .filled_by(max_extra_copies(order) + 1, extra => Size(batch_size(size) + extra * size))
     .filter(limit => limit <= max_small_job_size)
 }
 

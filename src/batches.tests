@@ -59,6 +59,11 @@ test "an order of copies also tries batches with a few more, while one search ca
   expect sizes_tried([9, 8, 7, 9, 8, 7, 9]) == [24, 48]
 }
 
+test "the largest orders try one size fewer" {
+  expect sizes_tried(List.filled(500, 10)) == [20, 30, 40, 50]
+  expect sizes_tried(List.filled(501, 10)) == [20, 30, 40]
+}
+
 test "copies are found among other panels, so long as they're most of the order" {
   expect sizes_tried([1, 2, 13, 2, 13, 2, 13, 5, 1]) == [15, 30, 45, 60]
   expect sizes_tried([2, 13, 2, 13, 9, 8, 7, 6]) == [20]
