@@ -32,10 +32,9 @@ None.
 - A match is exact. A loop of seams that misses by 0.0001 is a contradiction, so a repeat of a third of
   137, written as 45.6667, never closes a loop of 137.
 - More effort doesn't always give a shorter layout, since each effort is a search of its own.
-- No lone cut or whole group of joined cuts has room to slide straight up, unless a motif line holds it
-  along the roll. One that only has to be in a column of motifs slides like any other.
-- A job of up to eight panels with no motif line takes the same length with every nap reversed. Its
-  cuts may then lie against the fabric's right side, with the spare width on the left.
+- Cuts slide up the roll in a job of any size, and so do those whose motif lines only hold them across it.
+- A small job that's shorter when it's packed from the far end may have its cuts against the fabric's
+  right side, with the spare width on the left.
 - A job of more than 60 panels is never longer than one search of it all would make it, and can take
   four to six times as long as that search, even where its batches gain nothing.
 - Several sizes of batch are only tried if more than half of an order's panels are exact copies of one
@@ -55,6 +54,8 @@ None.
   them doesn't count.
 - A gap is never a reason to refuse a job. It may be wider than the fabric, and then no two cuts lie side
   by side.
+- A smaller gap may take more fabric than a larger one, since each is a search of its own.
+- The list doesn't count the seams or motif lines, so it can't show that one is missing from the job.
 - The picture draws gaps to scale, so the cuts' outlines hide one of less than 1/800 of the fabric's width.
 - Every panel has to state its nap and its allowances, since a guess could spoil the fabric.
 - A panel's name is one word, with no `=`, `@`, `#` or control character. The picture shows U+FFFE and
