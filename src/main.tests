@@ -27,6 +27,38 @@ test "a seam is still matched when the comment above it ends with a lone CR" {
   with_tool(() => { expect run_job([job]) == run_command("pair.job") })
 }
 
+test "a file's lines can come in any order, with comments, blank lines and CR LF" {
+  lines = [
+    "seam a.bottom b.top # matched",
+    "",
+    "panel a width=60 height=27 nap=down allowance=2",
+    "# the border",
+    "panel b width=60 height=20 nap=down allowance=2",
+    "fabric width=64 across=20 along=30 repeat=straight",
+  ]
+  rows = """
+    panel  across  along  width  length  top faces
+    b           0      0     64      24  up
+    a           0     33     64      31  up
+    """
+  with_tool(() => {
+    scenarios.write_file("mixed.job", lines.join("\r\n") + "\r\n")
+    expect run_command("mixed.job") == listed("Length 64, width 64, 85.9% used", rows)
+  })
+}
+
+test "a mistake in a panel is reported before one in a seam, and that before one in a motif line" {
+  fabric = "fabric width=64 across=20 along=30 repeat=straight"
+  seam = "seam a.right leg.left"
+  panel = "panel a width=20 height=20 nap=down allowance=1"
+  with_tool(() => {
+    expect run_job([fabric, seam, panel.replace(" nap=down", "")])
+      == unreadable("line 3: nap= is missing")
+    expect run_job(["{fabric} motif.across=0 motif.along=0", "motif arm", seam, panel])
+      == unreadable("line 3: no panel is named leg")
+  })
+}
+
 test "input that can't be read exits with 2" {
   with_tool(() => {
     expect run_command("x") == unreadable("\"x\": no such file or folder")

@@ -21,6 +21,23 @@ test "contradicting seams are named, with no layout" {
   })
 }
 
+test "a loop of seams is measured between the stitching lines, whatever the allowances" {
+  job = """
+    fabric width=64 across=20 along=30 repeat=straight
+    panel a width=30 height=10 nap=down allowance=1
+    panel b width=33 height=10 nap=down allowance=2
+    seam a.right b.left
+    seam b.right a.left
+    """
+  with_tool(() => {
+    expect run_job([job]) == refused("""
+      These seams contradict each other, and the pattern misses by 3 across and 0 along:
+        line 4: seam a.right b.left
+        line 5: seam b.right a.left
+      """)
+  })
+}
+
 test "a job that the width can't hold is explained" {
   with_tool(() => {
     expect run_job([pair.replace("width=70", "width=25")])
@@ -28,6 +45,30 @@ test "a job that the width can't hold is explained" {
     expect run_job([pair.replace("width=70 across=10", "width=26 across=50")]) == refused("""
       Matching these seams pushes one of a, b off fabric that's 26 wide:
         line 4: seam a.right@0 b.left@0
+      """)
+  })
+}
+
+test "the widths that a refusal gives don't take in the gap" {
+  too_wide = """
+    fabric width=64 across=20 along=30 repeat=straight gap=1
+    panel a width=20 height=61 nap=left allowance=2
+    """
+  crowded = """
+    fabric width=109 across=50 along=20 repeat=straight gap=2
+    panel a width=100 height=10 nap=down allowance=0
+    panel strip width=10 height=10 nap=down allowance=0
+    panel b width=100 height=10 nap=down allowance=0
+    seam a.right strip.left
+    seam strip.right b.left
+    """
+  with_tool(() => {
+    expect run_job([too_wide])
+      == refused("With its nap running left, a is cut 65 wide, but the fabric is 64 wide.")
+    expect run_job([crowded]) == refused("""
+      Matching these seams pushes one of a, b off fabric that's 109 wide:
+        line 5: seam a.right strip.left
+        line 6: seam strip.right b.left
       """)
   })
 }
