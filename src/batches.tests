@@ -1,4 +1,5 @@
 import random
+import ./helpers { point_in_units, ticks, with_gap }
 import ./job_file
 import ./jobs { Job, Motif }
 import ./lengths { ticks_per_unit }
@@ -101,13 +102,13 @@ test "an order gets the same answer each time, and is never longer than one sear
 fn with_motifs(job: Job, wanted: [(Size, Int?, Int?)]) -> Job {
   motifs = wanted.map(((panel, left, top)) => Motif {
     panel,
-    left: left.map(units => lengths.Length(units * ticks_per_unit)),
-    top: top.map(units => lengths.Length(units * ticks_per_unit)),
+    left: left.map(ticks),
+    top: top.map(ticks),
     line: 0,
     text: "",
   })
 
-  center = Point { x: 3 * ticks_per_unit, y: ticks_per_unit }
+  center = point_in_units(3, 1)
   Job { ..job, fabric: jobs.Fabric { ..job.fabric, motif: center }, motifs }
 }
 
@@ -140,21 +141,17 @@ test "a batch's bare start can lie over the end of the batch before it" {
   expect packed_in_turn(batches, 0).corners.map(corner => corner.y / ticks_per_unit) == [4, 11]
 }
 
-fn with_gap(job: Job, units: Int) -> Job {
-  Job { ..job, fabric: jobs.Fabric { ..job.fabric, gap: units * ticks_per_unit } }
-}
-
 test "batches leave the gap between them too, with their motifs still in place" (seed: Int) {
   var rng = random.new(seed)
-  job = with_gap(chains(List.filled(8, 11), seed), rng.between(1, 9))
+  job = with_gap(chains(List.filled(8, 11), seed), ticks(rng.between(1, 9)))
   for tried in [job, with_motifs(job, [(rng.below(job.panels.size), 1, 2)])] {
     expect is_sound(tried, packed_in_turn(usual_split(Pieces(tried)), 100_000))
   }
 }
 
 test "there's just one gap between two batches, and none after the last" {
-  job = with_gap(chains([1, 1]), 2)
+  job = with_gap(chains([1, 1]), ticks(2))
   order = Pieces(job)
   batches = [0, 1].map(at => Batch { positions: [Size(at)], pieces: order.only([Size(at)]) })
-  expect packed_in_turn(batches, 0).layout(job).length == (7 + 2 + 7) * ticks_per_unit
+  expect packed_in_turn(batches, 0).layout(job).length == ticks(7 + 2 + 7)
 }

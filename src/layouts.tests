@@ -1,5 +1,5 @@
+import ./helpers { point_in_units, ticks }
 import ./job_file
-import ./lengths { Length, ticks_per_unit }
 
 // The cuts are 22 by 22 and 26 by 26.
 const pair = """
@@ -10,12 +10,11 @@ const pair = """
   """
 
 fn square(x: Int, y: Int, size: Int, turn: Turn = :upright) -> Cut {
-  corner = Point { x: x * ticks_per_unit, y: y * ticks_per_unit }
-  Cut { area: Rect.at(corner, Point { x: size * ticks_per_unit, y: size * ticks_per_unit }), turn }
+  Cut { area: Rect.at(point_in_units(x, y), point_in_units(size, size)), turn }
 }
 
 fn accepts(second: Cut, length: Int = 100, job: Str = pair) -> Bool {
-  layout = Layout { cuts: [square(0, 2, 22), second], length: length * ticks_per_unit }
+  layout = Layout { cuts: [square(0, 2, 22), second], length: ticks(length) }
   is_sound(job_file.read(job), layout)
 }
 
@@ -81,8 +80,6 @@ fn places(nap: Str, left: Int?, top: Int?, x: Int, y: Int) -> Bool {
   cut = square(x, y, 24, plain.panels[0].nap.turn)
   is_sound(Job { ..plain, motifs: [motif] }, Layout { cuts: [cut], length: ticks(99) })
 }
-
-fn ticks(units: Int) -> Length { units * ticks_per_unit }
 
 test "a motif is measured from the finished edges, with the panel's own top at the top" {
   (nap, x, y) = each(("down", 15, 23), ("up", 1, 13), ("right", 3, 25), ("left", 13, 11))

@@ -1,7 +1,5 @@
+import ./helpers { point_in_units }
 import ./job_file
-import ./lengths { ticks_per_unit }
-
-fn units(x: Int, y: Int) -> Point { Point { x: x * ticks_per_unit, y: y * ticks_per_unit } }
 
 test "offsets follow just the given seams, in either direction and any order" {
   job = job_file.read("""
@@ -12,8 +10,12 @@ test "offsets follow just the given seams, in either direction and any order" {
     seam a.right b.left
     seam c.top b.bottom
     """)
-  expect forced_offsets(job, [1, 0], 0)
-    == Map.of_pairs([(0, units(0, 0)), (1, units(28, -2)), (2, units(30, 10))])
-  expect forced_offsets(job, [0], 1) == Map.of_pairs([(0, units(-28, 2)), (1, units(0, 0))])
-  expect forced_offsets(job, [0], 2) == Map.of_pairs([(2, units(0, 0))])
+  expect forced_offsets(job, [1, 0], 0) == Map.of_pairs([
+    (0, point_in_units(0, 0)),
+    (1, point_in_units(28, -2)),
+    (2, point_in_units(30, 10)),
+  ])
+  expect forced_offsets(job, [0], 1)
+    == Map.of_pairs([(0, point_in_units(-28, 2)), (1, point_in_units(0, 0))])
+  expect forced_offsets(job, [0], 2) == Map.of_pairs([(2, point_in_units(0, 0))])
 }

@@ -2,9 +2,9 @@ import graph
 import random
 import ./conflicts { Conflict, NoLayout }
 import ./geometry { Point, Rect, Side }
+import ./helpers { with_gap }
 import ./jobs { Allowances, Fabric, Mark, Motif, Nap, Panel, Seam }
 import ./layouts { Cut }
-import ./lengths { Length }
 import ./pattern { Repeat }
 
 fn tiny_panel(edit rng: random.Rng, name: Str) -> Panel {
@@ -185,8 +185,6 @@ test "a job is cut, or else no position at all suits the seams that are named" (
 test "motifs are placed, or else no position at all suits the lines that are named" (seed: Int) {
   _ = check_against_every_position(with_tiny_motifs(tiny_job(seed), seed))
 }
-
-fn with_gap(job: Job, gap: Length) -> Job { Job { ..job, fabric: Fabric { ..job.fabric, gap } } }
 
 // These go from less than any tiny cut to more than the fabric's width.
 type TinyGap = Int where 1 <= it <= 20
