@@ -109,7 +109,7 @@ fn with_motifs(job: Job, wanted: [(Size, Int?, Int?)]) -> Job {
   })
 
   center = point_in_units(3, 1)
-  Job { ..job, fabric: jobs.Fabric { ..job.fabric, motif: center }, motifs }
+  Job { ..job, fabric: jobs.Fabric { ..job.fabric, motif_center: center }, motifs }
 }
 
 // The batches have the same panels and seams, and few enough choices that some are wholly alike.

@@ -74,7 +74,7 @@ pub fn svg(job: Job, layout: Layout) -> Text {
   scale = fabric_pixels / F64(job.fabric.width)
   fabric = Rect { left: 0, top: 0, right: job.fabric.width, bottom: layout.length }
   var parts = List.filled_by(layout.cuts.size, at => piece(job.panels[at], layout.cuts[at], scale))
-  if job.fabric.motif is some(center) {
+  if job.fabric.motif_center is some(center) {
     parts.push(motif_marks(job.fabric.repeat, center, fabric, scale))
   }
 

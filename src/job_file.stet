@@ -78,7 +78,7 @@ spec fn is_fabric_for(words: [Str], fabric: Fabric) -> Bool {
     and gives_length(words, "across", fabric.repeat.across)
     and gives_length(words, "along", fabric.repeat.along)
     and setting(words, "repeat") == kind
-    and match fabric.motif {
+    and match fabric.motif_center {
       some(center) => gives_length(words, "motif.across", center.x)
         and gives_length(words, "motif.along", center.y)
       none => setting(words, "motif.across") is none and setting(words, "motif.along") is none
@@ -107,13 +107,13 @@ fn read_fabric(words: [Str]) -> Fabric {
   motif_along = settings.optional_length("motif.along")
   gap = settings.optional_length("gap") else 0
   settings.finish()
-  motif: Point? = match (motif_across, motif_along) {
+  motif_center: Point? = match (motif_across, motif_along) {
     (some(x), some(y)) => Point { x, y }
     (none, none) => none
     else => fail BadLine { message: "give both motif.across= and motif.along=, or neither" }
   }
 
-  Fabric { width, repeat: Repeat { across, along, kind }, motif, gap }
+  Fabric { width, repeat: Repeat { across, along, kind }, motif_center, gap }
 }
 
 fn read_allowance(edit settings: Settings, edge: Side, general: Length?) -> Length {
@@ -448,7 +448,7 @@ pub fn read(text: Str) -> Job {
 
     if statement.keyword != "motif" { continue }
     on_line(statement.line, () => {
-      if fabric?.motif is none {
+      if fabric?.motif_center is none {
         fail BadLine {
           message: "a motif line needs motif.across= and motif.along= on the fabric line",
         }

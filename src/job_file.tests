@@ -29,7 +29,7 @@ test "reads a fabric, a panel and a seam" {
 
 test "a fabric gives both of a motif's figures, or neither" {
   job = read("{fabric_line} motif.along=0 motif.across=200.5\n{seat_line}")
-  expect job.fabric.motif == Point { x: 20_050_000, y: 0 }
+  expect job.fabric.motif_center == Point { x: 20_050_000, y: 0 }
   expect read("{seat_line}\n{fabric_line} motif.{each("across", "along")}=1") fails Mistake {
     line: 2,
     message: "give both motif.across= and motif.along=, or neither",

@@ -3,9 +3,9 @@ import ./geometry { Point, Rect, Side, Turn }
 import ./lengths { Extent, Length }
 import ./pattern { Repeat, Target }
 
-// `motif` is the center of any one motif, measured as the cuts are. `gap` is the least room to
+// `motif_center` is that of any one motif, measured as the cuts are. `gap` is the least room to
 // leave between two cuts, for the blade.
-pub data Fabric { width: Extent, repeat: Repeat, motif: Point? = none, gap: Length = 0 }
+pub data Fabric { width: Extent, repeat: Repeat, motif_center: Point? = none, gap: Length = 0 }
 
 // The way that the nap runs on the finished panel, and the one turn that gives it.
 pub table Nap | turn: Turn {
@@ -43,7 +43,9 @@ pub data Job { fabric: Fabric, panels: List<Panel>, seams: List<Seam>, motifs: L
   where every seam in seams {
     seam.first.panel < panels.size and seam.second.panel < panels.size
   },
-    every motif in motifs { motif.panel < panels.size and fabric.motif is not none }
+    every motif in motifs {
+      motif.panel < panels.size and fabric.motif_center is not none
+    }
 
 // Where a motif line wants its panel: with the corner of the cut on this kind of target, counting
 // from `corner` as if that were a motif's center.
@@ -89,7 +91,7 @@ pub fn Job.with_naps_reversed(self) -> Job {
 
 pub fn Job.pin(self, motif: Motif) -> Pin {
   panel = @panels[motif.panel]
-  center = @fabric.motif else panic("a job with a motif line says where the motifs are")
+  center = @fabric.motif_center else panic("a job with a motif line says where the motifs are")
 
   // On a panel that lies sideways, the up-and-down line runs across the fabric.
   is_sideways = panel.nap is :left | :right

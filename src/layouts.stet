@@ -127,7 +127,7 @@ pub spec fn seam_is_right(job: Job, cuts: [Cut], seam: Seam) -> Bool {
 
 // There's a motif's center at the point that was asked for, if `any` is taken to be this far.
 spec fn has_center(job: Job, cut: Cut, motif: Motif, slide: Slide) -> Bool {
-  center = job.fabric.motif else return false
+  center = job.fabric.motif_center else return false
   left = if motif.left is some(given) { Int(given) } else { slide.distance }
   top = if motif.top is some(given) { Int(given) } else { slide.distance }
   (x, y) = on_fabric(job.panels[motif.panel], cut, left, top)
@@ -193,7 +193,7 @@ fn is_matched(job: Job, cuts: [Cut], seam: Seam) -> Bool {
 
 // A panel's pin says the same of its cut as the motif line does.
 proof fn pin_is_motif(job: Job, cuts: [Cut], motif: Motif, pin: Pin) {
-  require motif.panel < job.panels.size, job.fabric.motif is not none, pin == job.pin(motif)
+  require motif.panel < job.panels.size, job.fabric.motif_center is not none, pin == job.pin(motif)
   claim if panels_are_right(job, cuts) {
     area = cuts[motif.panel].area
     motif_is_right(job, cuts, motif)

@@ -114,8 +114,8 @@ fn spread_phases(job: Job, forest: Links) -> Matches {
 // Returns how far two pins on one panel miss each other, or none if it can suit both.
 fn miss_between(repeat: Repeat, a: Pin, b: Pin) -> Point? {
   target = try in_common(a.target, b.target)
-  gap = a.corner.minus(b.corner)
-  if repeat.hits(target, gap) { none } else { repeat.miss_of(target, gap) }
+  step = a.corner.minus(b.corner)
+  if repeat.hits(target, step) { none } else { repeat.miss_of(target, step) }
 }
 
 // Pins each group, and returns a conflict for each motif line that can't be placed along with those
@@ -177,21 +177,21 @@ pub fn match_pattern(job: Job) -> Matches {
   var conflicts = List<Conflict>(), agreed = List<Size>(), broken = List<(Size, Point)>()
   for at, seam in job.seams {
     wanted = matches.phases[seam.first.panel].plus(shift_across(job, seam))
-    gap = wanted.minus(matches.phases[seam.second.panel])
+    step = wanted.minus(matches.phases[seam.second.panel])
     if not faces_one_way(job, seam) {
       conflicts.push(:turned(at))
-    } else if job.fabric.repeat.lines_up(gap) {
+    } else if job.fabric.repeat.lines_up(step) {
       agreed.push(at)
     } else {
-      broken.push((at, gap))
+      broken.push((at, step))
     }
   }
 
-  // Any chain of agreed seams gives the same gap, so the shortest is the one to show.
+  // Any chain of agreed seams gives the same step, so the shortest is the one to show.
   links = Links(job, agreed)
-  for (at, gap) in broken {
+  for (at, step) in broken {
     seams = links.chain(job.seams[at].second.panel, job.seams[at].first.panel) + [at]
-    conflicts.push(:open_loop(seams, job.fabric.repeat.miss(gap)))
+    conflicts.push(:open_loop(seams, job.fabric.repeat.miss(step)))
   }
 
   conflicts.append(pin_groups(job, edit matches, links))

@@ -19,7 +19,7 @@ fn first_fit(fabric: jobs.Fabric, taken: [Rect], size: Point, target: Point) -> 
   }
 }
 
-// A gap that the packer overlooks breaks no rule, and only shows as wasted fabric.
+// Room that the packer overlooks breaks no rule, and only shows as wasted fabric.
 test "each piece goes in the first place that trying every position finds" (seed: Int) {
   var rng = random.new(seed)
   kind = pattern.Kind.all[rng.below(2)]

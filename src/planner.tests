@@ -63,7 +63,7 @@ fn with_tiny_motifs(job: Job, seed: Int) -> Job {
     })
   }
 
-  Job { ..job, fabric: Fabric { ..job.fabric, motif: center }, motifs }
+  Job { ..job, fabric: Fabric { ..job.fabric, motif_center: center }, motifs }
 }
 
 // Gives each panel its own band of the roll, and tries it everywhere in one repeat of that band.

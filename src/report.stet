@@ -24,7 +24,7 @@ pub fn summary(job: Job, layout: Layout) -> Text {
 // Motifs only land where they should if the roll starts where the job says that it does.
 fn motif_reminder(job: Job) -> Text {
   if job.motifs.is_empty() { return "" }
-  center = job.fabric.motif else panic("a job with a motif line says where the motifs are")
+  center = job.fabric.motif_center else panic("a job with a motif line says where the motifs are")
   place = "{show(center.x)} across and {show(center.y)} along"
   "\nBefore cutting, check that a motif is centered {place}."
 }

@@ -157,14 +157,14 @@ class Job:
         self.panels = [Panel(f"p{i}", rng) for i in range(count)]
         self.seams = []
         self.center, self.motifs = None, []
-        self.blade_gap = 0
+        self.gap = 0
         for at, panel in list(enumerate(self.panels))[1:]:
             if rng.random() < 0.8:
                 other = self.panels[rng.randrange(max(0, at - 5), at)]
                 way = rng.choice(list(DIRECTIONS.values()))
                 first = other.mark(way, False, rng)
                 last = rng.choice(other.group).mark((-way[0], -way[1]), False, rng)
-                if rng.random() < 0.4 and all(map(can_write, self.gap(first, last, way))):
+                if rng.random() < 0.4 and all(map(can_write, self.step_between(first, last, way))):
                     self.close_loop(first, panel, last, way, rng)
                 else:
                     self.attach(other, panel, way, rng)
@@ -184,7 +184,7 @@ class Job:
         drop = x // self.across * self.along / 2 if self.kind == "half-drop" else 0
         return (x % self.across, (y - drop) % self.along)
 
-    def gap(self, first, last, way):
+    def step_between(self, first, last, way):
         """A step from one mark to a place that looks like the other, and is some distance this way."""
         a, b = (mark.on_fabric(mark.panel.hidden) for mark in (first, last))
         x, y = self.in_first_repeat(b[0] - a[0], b[1] - a[1])
@@ -205,9 +205,9 @@ class Job:
 
     def close_loop(self, first, panel, last, way, rng):
         """Resizes a new panel to fit exactly between two marks of one group, and sews it to both."""
-        gap = self.gap(first, last, way)
+        step = self.step_between(first, last, way)
         right, down = (
-            gap[0] * axis[0] + gap[1] * axis[1]
+            step[0] * axis[0] + step[1] * axis[1]
             for axis in (turned(panel.top_faces, (1, 0)), turned(panel.top_faces, (0, 1)))
         )
         near, far = panel.edge_facing((-way[0], -way[1])), panel.edge_facing(way)
@@ -221,7 +221,7 @@ class Job:
         self.seams.append(Seam(rng.sample([Mark(panel, far, start + slant), last], 2), closes_loop=True))
 
     def with_gap(self, gap):
-        self.blade_gap = Fraction(gap)
+        self.gap = Fraction(gap)
         return self
 
     def with_center(self, seed):
@@ -261,8 +261,8 @@ class Job:
         pattern = f"across={written(self.across)} along={written(self.along)} repeat={self.kind}"
         if self.center:
             pattern += f" motif.across={written(self.center[0])} motif.along={written(self.center[1])}"
-        if self.blade_gap:
-            pattern += f" gap={written(self.blade_gap)}"
+        if self.gap:
+            pattern += f" gap={written(self.gap)}"
         return f"fabric width={written(self.width)} {pattern}"
 
     def text(self):

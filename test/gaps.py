@@ -17,13 +17,13 @@ def wastes_nothing_more(job):
     """A gap can be made by hand, by adding it to two allowances of each panel and to the fabric's
     width. Asking for it has to give that same layout, without the last gap to pay for."""
     by_hand = deepcopy(job).with_gap(0)
-    by_hand.width += job.blade_gap
+    by_hand.width += job.gap
     for panel in by_hand.panels:
         for edge in map(panel.edge_facing, [(1, 0), (0, 1)]):
-            panel.own[edge] = panel.allowance[edge] + job.blade_gap
+            panel.own[edge] = panel.allowance[edge] + job.gap
 
     asked, made = (cutting_list(each.text(), "--effort=1") for each in (job, by_hand))
-    assert corners(asked) == corners(made) and asked.length == made.length - job.blade_gap
+    assert corners(asked) == corners(made) and asked.length == made.length - job.gap
 
 
 def zero_changes_nothing(job):

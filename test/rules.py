@@ -27,7 +27,7 @@ def measure(job, effort):
     assert starts[0][0] < job.along if job.motifs else starts[0][0] == 0
 
     # A cut has to be the gap across from any that end less than the gap before it starts.
-    crossing, gap = [], job.blade_gap
+    crossing, gap = [], job.gap
     for x, y, width, length, _ in sorted(cuts.values(), key=lambda cut: cut[1]):
         crossing = [(left, right, bottom) for left, right, bottom in crossing if y - bottom < gap]
         assert all(x - right >= gap or left - (x + width) >= gap for left, right, _ in crossing), (x, y)

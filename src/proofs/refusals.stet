@@ -68,12 +68,12 @@ proof fn pins_clash(
 
   spec from = job.motifs[first]
   spec to = job.motifs[second]
-  spec gap_x = a.corner.x + offset.x - b.corner.x
-  spec gap_y = a.corner.y + offset.y - b.corner.y
+  spec step_x = a.corner.x + offset.x - b.corner.x
+  spec step_y = a.corner.y + offset.y - b.corner.y
 
   require a == job.pin(from), b == job.pin(to), in_common(a.target, b.target) == target
   require is_forced(job, seams, from.panel, to.panel, offset)
-  require not is_on(job.fabric.repeat, target, gap_x, gap_y)
+  require not is_on(job.fabric.repeat, target, step_x, step_y)
 
   claim every cuts: List<Cut> {
     not (matches_seams(job, cuts, seams) and places(job, cuts, first) and places(job, cuts, second))
@@ -82,7 +82,7 @@ proof fn pins_clash(
       (start, end) = (cuts[from.panel].area, cuts[to.panel].area)
       repeat = job.fabric.repeat
 
-      // Each of these three is on the target, and so the gap that they add up to would be too.
+      // Each of these three is on the target, and so the step that they add up to would be too.
       (a_x, a_y) = (start.left - a.corner.x, start.top - a.corner.y)
       (b_x, b_y) = (end.left - b.corner.x, end.top - b.corner.y)
       (x, y) = (start.left + offset.x - end.left, start.top + offset.y - end.top)
