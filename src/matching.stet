@@ -9,10 +9,16 @@ import ./geometry { Point, opposite }
 import ./jobs { Job, Mark, Pin, Seam }
 import ./pattern { Repeat, in_common }
 
-// `groups` lists each group's panels. A panel's phase is the place in the pattern of its cut's top
-// left corner, measured from that of the first panel in its group. `pins` has where each
-// group's motif lines want that first panel, with at most one pin for each kind of target.
-pub data Matches { groups: List<List<Size>>, phases: List<Point>, pins: List<List<Pin>> }
+// `groups` lists each group's panels, and `group_of` each panel's group. A panel's phase is the
+// place in the pattern of its cut's top left corner, measured from that of the first panel in its
+// group. `pins` has where each group's motif lines want that first panel, with at most one pin for
+// each kind of target.
+pub data Matches {
+  groups: List<List<Size>>,
+  group_of: List<Size>,
+  phases: List<Point>,
+  pins: List<List<Pin>>,
+}
 
 // Some of a job's seams, as a graph whose nodes are the panels.
 pub type Links { seams: List<Size>, network: Network, costs: List<u32> }
@@ -83,6 +89,7 @@ pub fn shift_across(job: Job, seam: Seam) -> Point {
 fn spread_phases(job: Job, forest: Links) -> Matches {
   var phases = List.filled(job.panels.size, Point { x: 0, y: 0 })
   var is_reached = List.filled(job.panels.size, false), groups = List<List<Size>>()
+  var group_of = List.filled(job.panels.size, Size(0))
   for root in 0..job.panels.size {
     if is_reached[root] { continue }
     is_reached[root] = true
@@ -105,10 +112,11 @@ fn spread_phases(job: Job, forest: Links) -> Matches {
       }
     }
 
+    for member in members { group_of[member] = groups.size }
     groups.push(members)
   }
 
-  Matches { groups, phases, pins: List.filled(groups.size, []) }
+  Matches { groups, group_of, phases, pins: List.filled(groups.size, []) }
 }
 
 // Returns how far two pins on one panel miss each other, or none if it can suit both.
@@ -121,11 +129,6 @@ fn miss_between(repeat: Repeat, a: Pin, b: Pin) -> Point? {
 // Pins each group, and returns a conflict for each motif line that can't be placed along with those
 // before it. Pins that agree in pairs all agree, so a conflict never needs a third motif line.
 fn pin_groups(job: Job, edit matches: Matches, links: Links) -> List<Conflict> {
-  var group_of = List.filled(job.panels.size, Size(0))
-  for group, members in matches.groups {
-    for member in members { group_of[member] = group }
-  }
-
   pins = job.motifs.map(motif => {
     pin = job.pin(motif)
     Pin { ..pin, corner: pin.corner.minus(matches.phases[motif.panel]) }
@@ -134,7 +137,7 @@ fn pin_groups(job: Job, edit matches: Matches, links: Links) -> List<Conflict> {
   var conflicts = List<Conflict>(), earlier = List.filled(job.panels.size, List<Size>())
   for at, motif in job.motifs {
     pin = pins[at]
-    edit kept = matches.pins[group_of[motif.panel]]
+    edit kept = matches.pins[matches.group_of[motif.panel]]
     if kept.any(other => miss_between(job.fabric.repeat, other, pin) is not none) {
       route = links.nearest([motif.panel], panel => {
         first_missed(job.fabric.repeat, pins, earlier[panel], pin) is not none

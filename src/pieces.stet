@@ -1,19 +1,14 @@
-// Turns a job into rectangles to pack, and works out how far each group can slide across the
-// fabric. A panel that's nearly as wide as the fabric can't start at every place in the repeat,
-// and a motif line may leave a group just one.
-import ./conflicts { Conflict, NoLayout }
+// Turns a job into rectangles to pack, in groups that each move over the pattern as a whole.
+import ./fitting { Span }
 import ./geometry { Point }
 import ./jobs { Fabric, Job, Pin }
-import ./matching { Links }
+import ./matching
 import ./pattern { Repeat }
 
 // If its group's origin is at some point, a piece's corner goes `phase` from there, or anywhere
 // else that shows the same part of the pattern. A piece is its cut plus the fabric's gap, to the
 // right and below, so pieces that touch have just that gap between their cuts.
 pub data Piece { size: Point, group: Size, phase: Point }
-
-// Both ends are included.
-data Span { low: Int, high: Int }
 
 // `origins` has the places across the first repeat where the group's origin leaves every member
 // room on the fabric, and its motifs in their columns. They're in order. `pin` holds the origin
@@ -60,122 +55,28 @@ pub fn Pieces.step_along(self) -> Int {
   step
 }
 
-fn origins_for(piece: Piece, fabric: Fabric) -> List<Span> {
-  across = fabric.repeat.across
-  slack = fabric.width - piece.size.x
-  if slack >= across - 1 { return [Span { low: 0, high: across - 1 }] }
-  flush = (-piece.phase.x).floor_mod(across)
-  if flush + slack < across { return [Span { low: flush, high: flush + slack }] }
-  [Span { low: 0, high: flush + slack - across }, Span { low: flush, high: across - 1 }]
-}
-
-fn intersection(first: [Span], second: [Span]) -> List<Span> {
-  var both = List<Span>()
-  for a in first {
-    for b in second {
-      span = Span { low: max(a.low, b.low), high: min(a.high, b.high) }
-      if span.low <= span.high { both.push(span) }
-    }
-  }
-
-  both
-}
-
-fn shared_origins(members: [Size], pieces: [Piece], fabric: Fabric) -> List<Span> {
-  var origins: List<Span> = [Span { low: 0, high: fabric.repeat.across - 1 }]
-  for member in members {
-    origins = intersection(origins, origins_for(pieces[member], fabric))
-  }
-
-  origins
-}
-
-// Given members that can't all fit, returns some that still can't, but could without any one of
-// them.
-fn fewest_crowded(members: [Size], pieces: [Piece], fabric: Fabric) -> List<Size> {
-  var needed = List<Size>()
-  loop {
-    var origins = shared_origins(needed, pieces, fabric)
-    if origins.is_empty() { return needed.sorted() }
-    for member in members {
-      origins = intersection(origins, origins_for(pieces[member], fabric))
-      if origins.is_empty() {
-        needed.push(member)
-        break
-      }
-    }
-  }
-}
-
-fn crowding(panels: [Size], links: Links) -> Conflict {
-  var seams = panels[1..].flat_map(panel => links.chain(panels[0], panel)).sorted()
-  seams.dedup()
-  :crowded(seams, panels)
-}
-
-// For each panel, the first of its motif lines that holds it across the fabric.
-fn holding_across(job: Job) -> Map<Size, Size> {
-  var lines = Map<Size, Size>()
-  for at, motif in reverse job.motifs {
-    if job.pin(motif).target is not :row { lines[motif.panel] = at }
-  }
-
-  lines
-}
-
-// Names the shortest way from a motif line to one of the panels that hang off the fabric.
-fn pushing_off(hanging: [Size], holding: Map<Size, Size>, links: Links) -> Conflict {
-  route = links.nearest(hanging, panel => holding.has(panel))
-  :pushed_off(holding[route.from], route.seams, route.to)
-}
-
-fn hangs_off(piece: Piece, origin_x: Int, fabric: Fabric) -> Bool {
-  (origin_x + piece.phase.x).floor_mod(fabric.repeat.across) + piece.size.x > fabric.width
+// A center says more than a row does, and a column doesn't hold a group along the roll at all.
+fn pin_along(pins: [Pin]) -> Pin? {
+  pins.first_where(pin => pin.target is :center) else pins.first_where(pin => pin.target is :row)
 }
 
 // Fails with NoLayout if the job can't be cut from any length of this fabric.
 pub fn Pieces.new(job: Job) -> Pieces {
   matches = matching.match_pattern(job)
-  var all = List.filled_by(job.panels.size, at => Piece {
-    size: job.panels[at].cut_size(),
-    group: 0,
+  origins = fitting.origins_across(job, matches)
+  groups = List.filled_by(matches.groups.size, at => Group {
+    members: matches.groups[at],
+    origins: origins[at],
+    pin: pin_along(matches.pins[at]),
+  })
+
+  gap = Point { x: job.fabric.gap, y: job.fabric.gap }
+  all = List.filled_by(job.panels.size, at => Piece {
+    size: job.panels[at].cut_size().plus(gap),
+    group: matches.group_of[at],
     phase: matches.phases[at],
   })
 
-  var conflicts = List<Conflict>(), groups = List<Group>()
-  for at, piece in all {
-    if piece.size.x > job.fabric.width { conflicts.push(:too_wide(at)) }
-  }
-
-  if not conflicts.is_empty() { fail NoLayout { conflicts } }
-  links = Links(job, List.filled_by(job.seams.size, at => Size(at)))
-  holding = holding_across(job)
-  for group, members in matches.groups {
-    for member in members { all[member].group = group }
-    var origins = shared_origins(members, all, job.fabric)
-    if origins.is_empty() {
-      conflicts.push(crowding(fewest_crowded(members, all, job.fabric), links))
-      continue
-    }
-
-    pins = matches.pins[group]
-    if pins.first_where(pin => pin.target is not :row) is some(column) {
-      x = column.corner.x.floor_mod(job.fabric.repeat.across)
-      origins = [Span { low: x, high: x }]
-      hanging = members.filter(member => hangs_off(all[member], x, job.fabric))
-      if not hanging.is_empty() { conflicts.push(pushing_off(hanging, holding, links)) }
-    }
-
-    pin = pins.first_where(each => each.target is :center)
-      else pins.first_where(each => each.target is :row)
-    groups.push(Group { members, origins, pin })
-  }
-
-  if not conflicts.is_empty() { fail NoLayout { conflicts } }
-
-  // The gap is added last, since only the cuts themselves have to fit the fabric's width.
-  gap = Point { x: job.fabric.gap, y: job.fabric.gap }
-  for edit piece in all { piece.size = piece.size.plus(gap) }
   Pieces { fabric: job.fabric, all, groups }
 }
 

@@ -1,3 +1,4 @@
+import ./conflicts { NoLayout }
 import ./job_file
 import ./lengths { ticks_per_unit }
 
