@@ -13,6 +13,13 @@ const max_small_job_size = 60
 // The search comes close to the best with this many pieces.
 const usual_batch_size = 20
 
+// An order of exact copies also tries batches with up to this many more of them than usual.
+const max_extra_copies = 3
+
+// An order of more pieces than this tries one size of batch fewer, since small panels with motif
+// lines would take it past a minute.
+const huge_order_size = 5000
+
 // Between them, the batches get the work of about this many searches, however large the order is.
 // Each size of batch that's tried gets at least one.
 const searches_per_order = 3
@@ -20,9 +27,12 @@ const searches_per_order = 3
 // `positions` has the place in the whole order of each of its pieces.
 data Batch { positions: List<Size>, pieces: Pieces }
 
-// If the sizes of the groups repeat all through an order, it's likely to be for one kind of
-// furniture, whatever its measurements. Returns how many pieces each of those has.
-fn furniture_size(groups: [Group]) -> Size? {
+// A number of searches, as a fraction.
+data Share { numerator: Size, denominator: Size }
+
+// Looks for furniture of one kind, whatever its measurements, by whether the sizes of the groups
+// repeat all through the order. Returns how many pieces each of those has.
+fn similar_furniture_size(groups: [Group]) -> Size? {
   sizes = groups.map(group => group.members.size)
   for period in 1..=sizes.size / 2 {
     size = sizes[..period].sum()
@@ -33,9 +43,9 @@ fn furniture_size(groups: [Group]) -> Size? {
   none
 }
 
-// If most of an order is exact copies of one piece of furniture, in an unbroken run, returns how
-// many pieces each of those has.
-fn copy_size(order: Pieces) -> Size? {
+// Looks for exact copies of one piece of furniture, in an unbroken run that's most of the order.
+// Returns how many pieces each of those has.
+fn identical_furniture_size(order: Pieces) -> Size? {
   groups = order.groups.map(group => order.only(group.members))
   for period in 1..=min(groups.size / 2, max_small_job_size) {
     var copied = 0
@@ -54,20 +64,20 @@ fn copy_size(order: Pieces) -> Size? {
 // Batches that each hold whole pieces of furniture have the same mix of large and small panels.
 fn batch_size(furniture: Size) -> Size { furniture * max(usual_batch_size / furniture, 1) }
 
-// An order of copies also tries batches with up to this many more of them than usual. The largest
-// orders try one size fewer, since small panels with motif lines would take them past a minute.
-fn max_extra_copies(order: Pieces) -> Size {
-  if order.all.size <= 5000 { 3 } else { 2 }
-}
-
 // Returns the sizes of batch to try. Whatever a batch wastes at its end is wasted again by each
 // that's like it, and one more copy may fill that up. Unlike batches can't share a search, so
 // there's only the work for one size of those.
 fn batch_sizes(order: Pieces) -> List<Size> {
-  size = copy_size(order)
-    else return [furniture_size(order.groups).map(batch_size) else usual_batch_size]
+  size = identical_furniture_size(order)
+    else return [similar_furniture_size(order.groups).map(batch_size) else usual_batch_size]
+  most_extra = if order.all.size > huge_order_size {
+    max_extra_copies - 1
+  } else {
+    max_extra_copies
+  }
+
   List
-    .filled_by(max_extra_copies(order) + 1, extra => Size(batch_size(size) + extra * size))
+    .filled_by(most_extra + 1, extra => Size(batch_size(size) + extra * size))
     .filter(limit => limit <= max_small_job_size)
 }
 
@@ -88,52 +98,56 @@ fn split(order: Pieces, limit: Size) -> List<Batch> {
   })
 }
 
-// Spends the share of some searches that's due to `part` of `size` pieces. Starting again does
-// better than searching longer. The first search is the one that these pieces would get as a job of
-// their own, so with a large enough share they never do worse than that. A few odd pieces shouldn't
-// cost them that search, so three quarters of one counts as a whole.
-fn search_with_share(pieces: Pieces, work: Int, searches: Size, part: Size, size: Size) -> Packing {
-  whole_searches = (searches * part + size / 4) / size
+// Starting again does better than searching longer. The first search is the one that these pieces
+// would get as a job of their own, so with a large enough share they never do worse than that. A
+// few odd pieces shouldn't cost them that search, so three quarters of one counts as a whole.
+fn search_with_share(pieces: Pieces, work: Int, share: Share) -> Packing {
+  whole_searches = (share.numerator + share.denominator / 4) / share.denominator
   if whole_searches == 0 {
-    return search.shortest(pieces, work / size * searches * part)
+    return search.shortest(pieces, work / share.denominator * share.numerator)
   }
 
   tries = List.filled_by(whole_searches, seed => search.shortest(pieces, work, seed))
   tries.min_by(packed => packed.length) else panic("there's at least one search")
 }
 
-// Lays the batches end to end. Those that are alike pool their work, and get the same packing.
-// `found` keeps that, since what's left over from one size of batch is often another size's batch.
-fn pack_in_turn(
+// Adds a packing to `found` for each batch that has none yet. They share the searches by how many
+// pieces they have, and those that are alike pool their shares.
+fn search_new_batches(
   batches: [Batch],
   work: Int,
   searches: Size,
   edit found: Map<Pieces, Packing>,
-) -> Packing {
-  var copies = Map<Pieces, Int>()
-  for batch in batches { copies.increment(batch.pieces) }
-
-  size = batches.sum(batch => batch.positions.size)
-  to_search = batches.sum(batch => if found.has(batch.pieces) { 0 } else { batch.positions.size })
-  var whole = Packing { corners: List.filled(size, Point { x: 0, y: 0 }), length: 0, work: 0 }
+) {
+  var pooled_sizes = Map<Pieces, Size>()
   for batch in batches {
-    pieces = batch.pieces
-    part = pieces.all.size * copies[pieces]
-    packed = found.get_or_insert_by(
-      pieces,
-      () => search_with_share(pieces, work, searches, part, to_search),
-    )
+    if found.has(batch.pieces) { continue }
+    pooled_sizes.get_or_insert(batch.pieces, 0) += batch.positions.size
+  }
+
+  total = pooled_sizes.values().sum()
+  for pieces, size in pooled_sizes {
+    share = Share { numerator: searches * size, denominator: total }
+    found[pieces] = search_with_share(pieces, work, share)
+  }
+}
+
+// `found` has a packing for each of the batches.
+fn end_to_end(batches: [Batch], found: Map<Pieces, Packing>) -> Packing {
+  size = batches.sum(batch => batch.positions.size)
+  var whole = Packing { corners: List.filled(size, Point { x: 0, y: 0 }), length: 0 }
+  for batch in batches {
+    packed = found[batch.pieces]
 
     // Any bare fabric at the start of the batch can lie over the end of the one before.
     bare = packed.corners.map(corner => corner.y).min() else panic("a batch has pieces")
-    step = pieces.step_along()
+    step = batch.pieces.step_along()
     shift = (whole.length - bare).ceil_div(step) * step
     for at, position in batch.positions {
       whole.corners[position] = packed.corners[at].plus(Point { x: 0, y: shift })
     }
 
     whole.length = shift + packed.length
-    whole.work += packed.work
   }
 
   whole
@@ -149,10 +163,15 @@ pub fn shortest(order: Pieces, work: Int) -> Packing {
 
   limits = batch_sizes(order)
   searches = searches_per_order.ceil_div(limits.size)
+
+  // What's left over from one size of batch is often another size's batch, so they share this.
   var found = Map<Pieces, Packing>()
-  tries = limits.map(
-    limit => pack_in_turn(split(order, limit), work, searches, edit found).slid_up(order)
-  )
+  tries = limits.map(limit => {
+    batches = split(order, limit)
+    search_new_batches(batches, work, searches, edit found)
+    end_to_end(batches, found).slid_up(order)
+  })
+
   batched = tries.min_by(packed => packed.length) else panic("the usual size is always tried")
   if batched.length < mixed.length { batched } else { mixed }
 }

@@ -36,7 +36,8 @@ fn split_sizes(chain_sizes: [Int]) -> List<Size> {
 
 fn packed_in_turn(batches: [Batch], work: Int) -> Packing {
   var found = Map<Pieces, Packing>()
-  pack_in_turn(batches, work, searches_per_order, edit found)
+  search_new_batches(batches, work, searches_per_order, edit found)
+  end_to_end(batches, found)
 }
 
 test "a batch holds whole pieces of furniture, where the order repeats" {

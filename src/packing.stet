@@ -12,9 +12,8 @@ import ./pieces { Piece, Pieces }
 pub data Recipe { order: List<Size>, origins: List<Point?> }
 
 // `corners` has the top left corner of each piece, in the job's order. `length` takes in the last
-// piece's gap. `work` is roughly how many free rectangles were looked at, which stands in for time
-// and is the same on every machine.
-pub data Packing { corners: List<Point>, length: Int, work: Int }
+// piece's gap.
+pub data Packing { corners: List<Point>, length: Int }
 
 // Returns the cuts without their gaps, and a length that ends with the last cut.
 pub fn Packing.layout(self, job: Job) -> Layout {
@@ -133,7 +132,9 @@ fn smallest_after(order: [Size], pieces: Pieces) -> List<Point> {
   sizes
 }
 
-pub fn pack(pieces: Pieces, recipe: Recipe) -> Packing {
+// Returns the packing, and the work that it took. That's roughly how many free rectangles were
+// looked at, which stands in for time and is the same on every machine.
+pub fn pack(pieces: Pieces, recipe: Recipe) -> (Packing, Int) {
   var space = FreeSpace(pieces.width_to_fill()), origins = copy recipe.origins
   var corners = List.filled(pieces.all.size, Point { x: 0, y: 0 })
   var start = Int.max_value(), end = 0, work = 0
@@ -154,7 +155,7 @@ pub fn pack(pieces: Pieces, recipe: Recipe) -> Packing {
   // only whole steps keep the motifs in place.
   spare = start - start % pieces.step_along()
   for edit corner in corners { corner.y -= spare }
-  Packing { corners, length: end - spare, work }
+  (Packing { corners, length: end - spare }, work)
 }
 
 test "a half-drop piece moves over a column if that starts it sooner" {

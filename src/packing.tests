@@ -38,7 +38,7 @@ test "each piece goes in the first place that trying every position finds" (seed
     origins: [Point { x: 0, y: 0 }],
   }
 
-  packed = pack(Pieces { fabric, all, groups: [] }, recipe)
+  (packed, _) = pack(Pieces { fabric, all, groups: [] }, recipe)
   start = taken.map(cut => cut.top).min() else panic("there are cuts")
   expect packed.corners == taken.map(cut => Point { x: cut.left, y: cut.top - start })
   expect packed.length == taken.map(cut => cut.bottom - start).max()
@@ -58,7 +58,7 @@ test "groups that interlock slide up together, as far as the first cut that's he
     motif held
     """))
   corners = [2, 50, 60, 70, 80].map(y => Point { x: 0, y: y * ticks_per_unit })
-  slid = Packing { corners, length: 90 * ticks_per_unit, work: 0 }.slid_up(pieces)
+  slid = Packing { corners, length: 90 * ticks_per_unit }.slid_up(pieces)
   expect slid.corners.map(corner => corner.y / ticks_per_unit) == [2, 12, 22, 32, 42]
   expect slid.length == 52 * ticks_per_unit
 }

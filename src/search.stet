@@ -9,7 +9,7 @@ import ./pieces { Pieces }
 // Each run starts with the largest pieces, by its own measure.
 type Measure = length | width | area | perimeter
 
-type Candidate { recipe: Recipe, packing: Packing, cost: F64 }
+type Candidate { recipe: Recipe, packing: Packing, work: Int, cost: F64 }
 
 // These were tuned on random jobs of 8 to 200 panels.
 const early_cloth_weight = 5.0
@@ -38,7 +38,7 @@ fn largest_first(pieces: Pieces, measure: Measure) -> Recipe {
 
 // Most changes leave the length as it was, so the cost also rewards moving cloth toward the start.
 fn Candidate.new(pieces: Pieces, take recipe: Recipe) -> Candidate {
-  packed = pack(pieces, recipe)
+  (packed, work) = pack(pieces, recipe)
   var area = 0.0, moment = 0.0
   for at, piece in pieces.all {
     piece_area = measure_of(:area, piece.size)
@@ -47,7 +47,7 @@ fn Candidate.new(pieces: Pieces, take recipe: Recipe) -> Candidate {
   }
 
   cost = F64(packed.length) + early_cloth_weight * moment / area
-  Candidate { recipe, packing: packed, cost }
+  Candidate { recipe, packing: packed, work, cost }
 }
 
 // Returns an origin that puts one of this piece's edges against the fabric's, or another piece's.
@@ -98,11 +98,11 @@ fn small_change(pieces: Pieces, from: Candidate, edit rng: Rng) -> Recipe {
 fn anneal(pieces: Pieces, measure: Measure, work: Int, seed: Int) -> Packing {
   var rng = random.stream(seed, Int(measure))
   var current = Candidate(pieces, largest_first(pieces, measure))
-  var best = copy current.packing, spent = current.packing.work
+  var best = copy current.packing, spent = current.work
   mean_length = pieces.all.sum(piece => F64(piece.size.y)) / F64(pieces.all.size)
   while spent < work {
     next = Candidate(pieces, small_change(pieces, current, edit rng))
-    spent += next.packing.work
+    spent += next.work
     if next.packing.length < best.length { best = next.packing }
     temperature = starting_heat * mean_length * (1.0 - F64(spent) / F64(work))
     if next.cost <= current.cost - temperature * (1.0 - rng.float()).ln() { current = next }
