@@ -8,7 +8,7 @@ import ./pieces { Group, Pieces }
 import ./search
 
 // One search does as well as batches up to about this many pieces.
-const max_small_job_size = 60
+pub const max_single_search_size = 60
 
 // The search comes close to the best with this many pieces.
 const usual_batch_size = 20
@@ -36,7 +36,7 @@ fn similar_furniture_size(groups: [Group]) -> Size? {
   sizes = groups.map(group => group.members.size)
   for period in 1..=sizes.size / 2 {
     size = sizes[..period].sum()
-    if size > max_small_job_size { break }
+    if size > max_single_search_size { break }
     if sizes[period..] == sizes[..sizes.size - period] { return size }
   }
 
@@ -47,12 +47,12 @@ fn similar_furniture_size(groups: [Group]) -> Size? {
 // Returns how many pieces each of those has.
 fn identical_furniture_size(order: Pieces) -> Size? {
   groups = order.groups.map(group => order.only(group.members))
-  for period in 1..=min(groups.size / 2, max_small_job_size) {
+  for period in 1..=min(groups.size / 2, max_single_search_size) {
     var copied = 0
     for at in period..groups.size {
       copied = if groups[at] == groups[at - period] { copied + groups[at].all.size } else { 0 }
       size = groups[at - period..at].sum(group => group.all.size)
-      if size <= min(copied, max_small_job_size) and 2 * (size + copied) > order.all.size {
+      if size <= min(copied, max_single_search_size) and 2 * (size + copied) > order.all.size {
         return size
       }
     }
@@ -78,7 +78,7 @@ fn batch_sizes(order: Pieces) -> List<Size> {
 
   List
     .filled_by(most_extra + 1, extra => Size(batch_size(size) + extra * size))
-    .filter(limit => limit <= max_small_job_size)
+    .filter(limit => limit <= max_single_search_size)
 }
 
 // Keeps to the job's order. A group that's too large for a batch gets one to itself.
@@ -98,16 +98,21 @@ fn split(order: Pieces, limit: Size) -> List<Batch> {
   })
 }
 
+// A batch is slid up so that the next one can start as soon as possible.
+fn search_batch(pieces: Pieces, work: Int, seed: Int = 0) -> Packing {
+  search.shortest(pieces, work, seed).slid_up(pieces)
+}
+
 // Starting again does better than searching longer. The first search is the one that these pieces
 // would get as a job of their own, so with a large enough share they never do worse than that. A
 // few odd pieces shouldn't cost them that search, so three quarters of one counts as a whole.
 fn search_with_share(pieces: Pieces, work: Int, share: Share) -> Packing {
   whole_searches = (share.numerator + share.denominator / 4) / share.denominator
   if whole_searches == 0 {
-    return search.shortest(pieces, work / share.denominator * share.numerator)
+    return search_batch(pieces, work / share.denominator * share.numerator)
   }
 
-  tries = List.filled_by(whole_searches, seed => search.shortest(pieces, work, seed))
+  tries = List.filled_by(whole_searches, seed => search_batch(pieces, work, seed))
   tries.min_by(packed => packed.length) else panic("there's at least one search")
 }
 
@@ -153,25 +158,16 @@ fn end_to_end(batches: [Batch], found: Map<Pieces, Packing>) -> Packing {
   whole
 }
 
-// Searches the whole job, and a large one in batches too, and returns the shorter packing.
-pub fn shortest(order: Pieces, work: Int) -> Packing {
-  mixed = search.shortest(order, work)
-  if order.all.size <= max_small_job_size { return mixed }
-
-  // A batch with most of the job in it would only repeat that search, which can be slow.
-  if order.groups.any(group => 2 * group.members.size > order.all.size) { return mixed }
-
+// Returns a packing of the whole order for each size of batch that's worth trying.
+pub fn packings(order: Pieces, work: Int) -> List<Packing> {
   limits = batch_sizes(order)
   searches = searches_per_order.ceil_div(limits.size)
 
   // What's left over from one size of batch is often another size's batch, so they share this.
   var found = Map<Pieces, Packing>()
-  tries = limits.map(limit => {
+  limits.map(limit => {
     batches = split(order, limit)
     search_new_batches(batches, work, searches, edit found)
-    end_to_end(batches, found).slid_up(order)
+    end_to_end(batches, found)
   })
-
-  batched = tries.min_by(packed => packed.length) else panic("the usual size is always tried")
-  if batched.length < mixed.length { batched } else { mixed }
 }

@@ -4,6 +4,7 @@ import ./job_file
 import ./jobs { Job, Motif }
 import ./lengths { ticks_per_unit }
 import ./layouts
+import ./planner
 
 // Each chain is a group of this many panels. With a seed, they vary, and their lines are shuffled.
 fn chains(sizes: [Int], seed: Int? = none) -> Job {
@@ -74,7 +75,7 @@ test "copies are found among other panels, so long as they're most of the order"
 
 fn is_sound(job: Job, packed: Packing) -> Bool { layouts.is_sound(job, packed.layout(job)) }
 
-// The batches are checked by themselves, since `shortest` drops them whenever they're longer.
+// The batches are checked by themselves, since the planner drops them whenever they're longer.
 test "batches follow every rule, however their groups are interleaved" (seed: Int) {
   var rng = random.new(seed), sizes = List<Int>()
   for _ in 0..20 {
@@ -93,10 +94,11 @@ test "panels of the same sizes don't share a layout unless their seams are the s
 test "an order gets the same answer each time, and is never longer than one search makes it" (
   seed: Int,
 ) {
-  order = Pieces(chains(List.filled(16, 4), seed))
-  packed = shortest(order, 20_000)
-  expect packed == shortest(order, 20_000)
-  expect packed.length <= search.shortest(order, 20_000).length
+  job = chains(List.filled(16, 4), seed)
+  order = Pieces(job)
+  layout = planner.plan(job, 20_000)
+  expect layout == planner.plan(job, 20_000)
+  expect layout.length <= search.shortest(order, 20_000).slid_up(order).layout(job).length
 }
 
 // Adds a motif line for each of these panels, with a distance in units or none for any.

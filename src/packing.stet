@@ -1,4 +1,7 @@
-// Places pieces one at a time, each as near the start of the roll as its match allows.
+// A packing says where each piece lies on the roll. `pack` makes one from a recipe, by placing the
+// pieces one at a time, each as near the start of the roll as its match allows. A finished packing
+// can be turned half round or slid up the roll, which both keep every match, and made into a
+// layout.
 import ./free_space { FreeSpace, can_hold }
 import ./geometry { Point, Rect }
 import ./jobs { Job }

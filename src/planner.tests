@@ -266,7 +266,8 @@ test "a job of up to eight panels takes the same length with every nap reversed"
     expect plan(Job { ..job, panels }, work).length == length
 
     // That mustn't come from settling for the longer of the two.
-    expect length <= batches.shortest(Pieces(job), work).layout(job).length
+    to_pack = Pieces(job)
+    expect length <= search.shortest(to_pack, work).slid_up(to_pack).layout(job).length
   }
 }
 

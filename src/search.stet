@@ -111,15 +111,13 @@ fn anneal(pieces: Pieces, measure: Measure, work: Int, seed: Int) -> Packing {
   best
 }
 
-// Makes a few independent runs side by side, each of which does up to about `work`.
+// Makes a few independent runs side by side, each of which does up to about `work`. A recipe
+// settles a group's origin before its later pieces are placed, so the result may have room to slide
+// up.
 pub fn shortest(pieces: Pieces, work: Int, seed: Int = 0) -> Packing {
   size = min(pieces.all.size, full_search_size)
   budget = work / full_search_size.pow(3) * size.pow(3)
   var runs: List<Packing?> = List.filled(Measure.all.size, none)
   runs.parallel_each((index, edit run) => run = anneal(pieces, Measure.all[index], budget, seed))
-  best = runs.filter_map(run => run).min_by(run => run.length)
-    else panic("there's a run for each measure")
-
-  // A recipe settles a group's origin before its later pieces are placed, so it may leave room.
-  best.slid_up(pieces)
+  runs.filter_map(run => run).min_by(run => run.length) else panic("there's a run for each measure")
 }

@@ -1,8 +1,11 @@
 import ./job_file
 import ./lengths { show }
 
+// The search is judged by what's left once its packing has slid up, as every layout does.
+fn searched(pieces: Pieces, work: Int) -> Packing { shortest(pieces, work).slid_up(pieces) }
+
 fn length_of(job: Str, work: Int) -> Text {
-  show(shortest(Pieces(job_file.read(job)), work).length)
+  show(searched(Pieces(job_file.read(job)), work).length)
 }
 
 const armchair: Str = embed "../examples/armchair.job"
@@ -49,7 +52,7 @@ test "the half-drop's other column is used to save length" {
 
 test "searching gives the same answer each time, and is never worse than not searching" {
   pieces = Pieces(job_file.read(armchair))
-  searched = shortest(pieces, 200_000)
-  expect searched == shortest(pieces, 200_000)
-  expect searched.length < shortest(pieces, 0).length
+  packed = searched(pieces, 200_000)
+  expect packed == searched(pieces, 200_000)
+  expect packed.length < searched(pieces, 0).length
 }
