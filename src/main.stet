@@ -98,13 +98,7 @@ fn main() -> u8 {
   }
 
   layout = planner.plan(job, options.effort * work_per_effort) catch refusal {
-    io.print_error("cutplan: this job has no layout.")
-    reasons = refusal.abridged()
-    for conflict in reasons.in_full { io.print_error(report.explain(job, conflict)) }
-    if not reasons.also_unplaced.is_empty() {
-      io.print_error(report.list_unplaced(job, reasons.also_unplaced))
-    }
-
+    report.explain_refusal(job, refusal, part => io.print_error(part))
     return no_layout_code
   }
 

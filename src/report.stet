@@ -1,6 +1,6 @@
 // The words that the upholsterer reads: a cutting list, or why there isn't one.
 import unicode
-import ./conflicts { Conflict }
+import ./conflicts { Conflict, NoLayout }
 import ./geometry { Point, Turn }
 import ./jobs { Job }
 import ./layouts { Layout }
@@ -106,7 +106,15 @@ pub fn explain(job: Job, conflict: Conflict) -> Text {
   }
 }
 
-pub fn list_unplaced(job: Job, motifs: [Size]) -> Text {
+fn list_unplaced(job: Job, motifs: [Size]) -> Text {
   "These motif lines can't be placed either, perhaps for the same reason:"
     + motifs.map(at => motif_line(job, at)).join("")
+}
+
+// Passes `say` one part at a time, since a refusal can be far longer than its job.
+pub fn explain_refusal(job: Job, refusal: NoLayout, say: fn(Str)) {
+  say("cutplan: this job has no layout.")
+  reasons = refusal.abridged()
+  for conflict in reasons.in_full { say(explain(job, conflict)) }
+  if not reasons.also_unplaced.is_empty() { say(list_unplaced(job, reasons.also_unplaced)) }
 }
