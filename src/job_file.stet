@@ -174,8 +174,24 @@ fn read_panel(words: [Str]) -> Panel {
   Panel { name, width, height, nap, allowances: Allowances { top, right, bottom, left } }
 }
 
-spec fn is_index_of(panels: [Panel], positions: Map<Text, Size>) -> Bool {
-  every name, at in positions { at < panels.size and panels[at].name == name }
+// The panels that have been read, which seams and motif lines find by name.
+type Panels { all: List<Panel> = [], positions: Map<Text, Size> = Map() }
+  claim every name, at in @positions { at < @all.size and @all[at].name == name }
+  claim every panel in @all { has_exact_middles(panel) }
+
+fn Panels.add(edit self, take panel: Panel) {
+  proved require has_exact_middles(panel)
+
+  if @positions.has(panel.name) {
+    fail BadLine { message: "two panels are named {panel.name}" }
+  }
+
+  @positions[panel.name] = @all.size
+  @all.push(panel)
+}
+
+fn Panels.position_of(self, name: Str) -> Size {
+  @positions.get(name) else fail BadLine { message: "no panel is named {name}" }
 }
 
 // A mark is on the edge that its word names, at the distance written or else exactly halfway.
@@ -191,18 +207,16 @@ spec fn is_mark_for(word: Str, panels: [Panel], mark: Mark) -> Bool {
 }
 
 // Reads PANEL.EDGE@DISTANCE. With no distance, the mark is at the middle of the edge.
-fn read_mark(word: Str, panels: [Panel], positions: Map<Text, Size>) -> Mark {
-  proved require every panel in panels { has_exact_middles(panel) }
-  proved require is_index_of(panels, positions)
-  claim if succeeds { is_mark_for(word, panels, result) }
+fn read_mark(word: Str, panels: Panels) -> Mark {
+  claim if succeeds { is_mark_for(word, panels.all, result) }
 
   (place, written_distance) = word.cut('@')
   (name, some(edge_name)) = place.cut_last('.')
     else fail BadLine { message: "expected PANEL.EDGE, not {word}" }
-  panel = positions.get(name) else fail BadLine { message: "no panel is named {name}" }
+  panel = panels.position_of(name)
   edge = Side.from_name(edge_name)
     else fail BadLine { message: "an edge is top, right, bottom or left, not \"{edge_name}\"" }
-  edge_length = panels[panel].edge_length(edge)
+  edge_length = panels.all[panel].edge_length(edge)
   written = written_distance else return Mark { panel, edge, distance: edge_length / 2 }
   distance = read_length("a mark", written)
   if distance > edge_length {
@@ -243,11 +257,12 @@ fn sewn_length(panels: [Panel], seam: Seam) -> Int {
   before + after
 }
 
-fn read_seam(line: Size, words: [Str], panels: [Panel], positions: Map<Text, Size>) -> Seam {
-  proved require every panel in panels { has_exact_middles(panel) }
-  proved require is_index_of(panels, positions)
-  claim if succeeds { is_seam_for(words, panels, result) and result.line == line }
-  claim if succeeds { shares_length(panels, result) }
+fn read_seam(line: Size, words: [Str], panels: Panels) -> Seam {
+  claim if succeeds {
+    is_seam_for(words, panels.all, result) and result.line == line
+  }
+
+  claim if succeeds { shares_length(panels.all, result) }
 
   [first, second] = words
     else fail BadLine { message: "a seam joins two edges, as in a.right b.left" }
@@ -256,13 +271,13 @@ fn read_seam(line: Size, words: [Str], panels: [Panel], positions: Map<Text, Siz
   }
 
   seam = Seam {
-    first: read_mark(first, panels, positions),
-    second: read_mark(second, panels, positions),
+    first: read_mark(first, panels),
+    second: read_mark(second, panels),
     line,
     text: "{first} {second}",
   }
 
-  if sewn_length(panels, seam) == 0 {
+  if sewn_length(panels.all, seam) == 0 {
     fail BadLine { message: "the edges of {seam.text} share no length, and only meet at a corner" }
   }
 
@@ -303,16 +318,20 @@ spec fn is_motif_for(words: [Str], panels: [Panel], motif: Motif) -> Bool {
     and is_distance_for(setting(words[1..], "top"), panel.height, motif.top)
 }
 
-fn read_motif(line: Size, words: [Str], panels: [Panel], positions: Map<Text, Size>) -> Motif {
-  proved require every panel in panels { has_exact_middles(panel) }
-  proved require is_index_of(panels, positions)
-  claim if succeeds { is_motif_for(words, panels, result) and result.line == line }
+fn read_motif(line: Size, words: [Str], fabric: Fabric?, panels: Panels) -> Motif {
+  claim if succeeds {
+    is_motif_for(words, panels.all, result) and result.line == line
+  }
+
+  if fabric?.motif_center is none {
+    fail BadLine { message: "a motif line needs motif.across= and motif.along= on the fabric line" }
+  }
 
   name = words.first() else fail BadLine { message: "a motif line needs a panel's name" }
-  panel = positions.get(name) else fail BadLine { message: "no panel is named {name}" }
+  panel = panels.position_of(name)
   var settings = Settings(words[1..])
-  left = read_distance(edit settings, "left", panels[panel].width)
-  top = read_distance(edit settings, "top", panels[panel].height)
+  left = read_distance(edit settings, "left", panels.all[panel].width)
+  top = read_distance(edit settings, "top", panels.all[panel].height)
   settings.finish()
   if left is none and top is none { fail BadLine { message: "left and top can't both be any" } }
   Motif { panel, left, top, line, text: words.join(" ") }
@@ -341,8 +360,19 @@ fn statements_of(text: Str) -> List<Statement> {
 }
 
 // Adds the line's number to whatever is wrong with it.
-fn on_line(line: Size, handle: fn() fails BadLine) {
+inline fn on_line<T>(line: Size, handle: fn() -> T fails BadLine) -> T {
   handle() catch e { fail Mistake { line, message: e.message } }
+}
+
+// Reads the statements that have this keyword, in order.
+inline fn read_each<T: Owned>(
+  statements: [Statement],
+  keyword: Str,
+  read_one: fn(Statement) -> T fails BadLine,
+) -> List<T> {
+  statements
+    .filter(each => each.keyword == keyword)
+    .map(each => on_line(each.line, () => read_one(each)))
 }
 
 spec fn is_in_job(statement: Statement, job: Job) -> Bool {
@@ -371,6 +401,41 @@ spec fn has_motif(motifs: [Motif], panels: [Panel], statement: Statement) -> Boo
   }
 }
 
+spec fn has_fabric_and_panels(statements: [Statement], fabric: Fabric?, panels: [Panel]) -> Bool {
+  panels.size == statements.count(each => each.keyword == "panel")
+    and every statement in statements {
+      match statement.keyword {
+        "fabric" => fabric is some(known) and is_fabric_for(statement.words, known)
+        "panel" => has_panel(panels, statement)
+        else => statement.keyword == "seam" or statement.keyword == "motif"
+      }
+    }
+}
+
+// Leaves the seams and motif lines for later, and refuses a line of any other kind.
+fn read_fabric_and_panels(statements: [Statement]) -> (Fabric?, Panels) {
+  claim if succeeds { has_fabric_and_panels(statements, result.0, result.1.all) }
+
+  var fabric: Fabric? = none, panels = Panels {}
+  for at, statement in statements {
+    invariant has_fabric_and_panels(statements[..at], fabric, panels.all)
+
+    on_line(statement.line, () => match statement.keyword {
+      "fabric" => {
+        if fabric is not none { fail BadLine { message: "a job has only one fabric" } }
+        fabric = read_fabric(statement.words)
+      }
+      "panel" => panels.add(read_panel(statement.words))
+      "seam" | "motif" => {}
+      else => fail BadLine {
+        message: "expected fabric, panel, seam or motif, not {statement.keyword}",
+      }
+    })
+  }
+
+  (fabric, panels)
+}
+
 pub fn read(text: Str) -> Job {
   // No line is left out of the job, and nothing is added to it.
   claim if succeeds {
@@ -388,83 +453,18 @@ pub fn read(text: Str) -> Job {
   }
 
   statements = statements_of(text)
-  var fabric: Fabric? = none
-  var panels = List<Panel>(), positions = Map<Text, Size>()
-  for at, statement in statements {
-    // This is what `read_seam` needs of the panels.
-    invariant is_index_of(panels, positions) and every panel in panels { has_exact_middles(panel) }
-    invariant panels.size == statements[..at].count(each => each.keyword == "panel")
-    invariant every done in statements[..at] {
-      match done.keyword {
-        "fabric" => fabric is some(known) and is_fabric_for(done.words, known)
-        "panel" => has_panel(panels, done)
-        else => done.keyword == "seam" or done.keyword == "motif"
-      }
-    }
+  (fabric, panels) = read_fabric_and_panels(statements)
 
-    on_line(statement.line, () => match statement.keyword {
-      "fabric" => {
-        if fabric is not none { fail BadLine { message: "a job has only one fabric" } }
-        fabric = read_fabric(statement.words)
-      }
-      "panel" => {
-        panel = read_panel(statement.words)
-        if positions.has(panel.name) {
-          fail BadLine { message: "two panels are named {panel.name}" }
-        }
-
-        positions[panel.name] = panels.size
-        panels.push(panel)
-      }
-      "seam" | "motif" => {}
-      else => fail BadLine {
-        message: "expected fabric, panel, seam or motif, not {statement.keyword}",
-      }
-    })
-  }
-
-  // Seams and motif lines are read last, so that one can come before its panels or the fabric.
-  var seams = List<Seam>()
-  for at, statement in statements {
-    invariant seams.size == statements[..at].count(each => each.keyword == "seam")
-    invariant every done in statements[..at] {
-      if done.keyword == "seam" { has_seam(seams, panels, done) }
-    }
-
-    if statement.keyword != "seam" { continue }
-    on_line(statement.line, () => {
-      seams.push(read_seam(statement.line, statement.words, panels, positions))
-    })
-  }
-
-  var motifs = List<Motif>()
-  for at, statement in statements {
-    invariant motifs.size == statements[..at].count(each => each.keyword == "motif")
-
-    // Every motif line so far is in the job.
-    invariant every done in statements[..at] {
-      if done.keyword == "motif" { has_motif(motifs, panels, done) }
-    }
-
-    if statement.keyword != "motif" { continue }
-    on_line(statement.line, () => {
-      if fabric?.motif_center is none {
-        fail BadLine {
-          message: "a motif line needs motif.across= and motif.along= on the fabric line",
-        }
-      }
-
-      motifs.push(read_motif(statement.line, statement.words, panels, positions))
-    })
-  }
-
-  if panels.is_empty() {
+  // These are read last, so that one can come before its panels or the fabric.
+  seams = read_each(statements, "seam", each => read_seam(each.line, each.words, panels))
+  motifs = read_each(statements, "motif", each => read_motif(each.line, each.words, fabric, panels))
+  if panels.all.is_empty() {
     fail Mistake { line: none, message: "the job has no panels" }
   }
 
   Job {
     fabric: fabric else fail Mistake { line: none, message: "the job has no fabric" },
-    panels,
+    panels: panels.all,
     seams,
     motifs,
   }
