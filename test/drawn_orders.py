@@ -2,8 +2,8 @@
 """Tests that an order follows the rules, and takes about as much as its copies do separately, or less."""
 from fractions import Fraction
 
-from drawn_jobs import Job, Order
-from rules import measure
+from helpers.drawn_jobs import Job, Order
+from helpers.measure import measure
 
 ORDER_SIZE = 300
 

@@ -2,9 +2,9 @@
 """Measures the gaps that $PROGRAM leaves between cuts, with none of its code."""
 from copy import deepcopy
 
-from command import cutting_list, output
-from drawn_jobs import Job, Order
-from rules import measure
+from helpers.command import cutting_list, output
+from helpers.drawn_jobs import Job, Order
+from helpers.measure import measure
 
 GAPS = ["0.0001", "0.5", "3.0625", "40", "999"]
 

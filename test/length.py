@@ -3,11 +3,10 @@
 import random
 from collections import namedtuple
 from fractions import Fraction
-from pathlib import Path
 
-from command import cutting_list
+from helpers.command import cutting_list
+from helpers.examples import example
 
-EXAMPLES = Path(__file__).resolve().parent.parent / "examples"
 WIDTH = 137
 
 Tile = namedtuple("Tile", "x y width length")
@@ -57,13 +56,13 @@ def mean_excess(count):
     return total / (len(kinds) * shortest) - 1
 
 
-def hold(what, found, limit):
+def check_limit(what, found, limit):
     print(f"{what}: {float(found):.4g}, and the limit is {limit}")
     assert 0 <= found <= Fraction(limit), what
 
 
 # Each limit is about the worst that efforts from 8 to 12 give, so that a search which is just as
 # good can pass with other random choices. With no search they'd be 403.5, 0.43 and 0.42.
-hold("the armchair's length", cutting_list((EXAMPLES / "armchair.job").read_text()).length, "328")
-hold("the excess with 15 panels", mean_excess(15), "0.02")
-hold("the excess with 60 panels", mean_excess(60), "0.19")
+check_limit("the armchair's length", cutting_list(example("armchair")).length, "328")
+check_limit("the excess with 15 panels", mean_excess(15), "0.02")
+check_limit("the excess with 60 panels", mean_excess(60), "0.19")

@@ -1,6 +1,6 @@
 #!/usr/bin/env python3
 """Holds $PROGRAM to a length and a time on orders that can't just repeat one copy's layout."""
-from example_orders import hold, order
+from helpers.examples import hold, order
 
 # This target is what the chairs take as separate jobs.
 hold("24 unlike armchairs", order("armchair", 24, narrowing=0.25), "7661.5", margin="1.02")

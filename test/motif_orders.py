@@ -2,9 +2,9 @@
 """Holds $PROGRAM to a length and a time on orders with motif lines, and measures drawn ones."""
 from fractions import Fraction
 
-from drawn_jobs import Job, Order
-from example_orders import hold, order
-from rules import measure
+from helpers.drawn_jobs import Job, Order
+from helpers.examples import hold, order
+from helpers.measure import measure
 
 ORDER_SIZE = 300
 

@@ -2,16 +2,16 @@
 """Measures where $PROGRAM places motifs against what was asked, with none of its code."""
 from collections import Counter
 
-from command import contradictions
-from drawn_jobs import LAST_PLACE, Job, Motif, can_write
-from rules import measure
+from helpers.command import LEAST_MISS, contradictions
+from helpers.drawn_jobs import LAST_PLACE, Job, Motif, can_write
+from helpers.measure import measure
 
 
 def moved_motif_is_named(job, motif):
     """Moves a motif by the least that can be written. Returns how many seams are named for that."""
     motif.left += LAST_PLACE
     seam_count = 0
-    conflicts, listed = contradictions(job.text(), r"(?:0 across and 0\.0001|0\.0001 across and 0) along")
+    conflicts, listed = contradictions(job.text(), "lines", LEAST_MISS)
     for number, text in listed:
         other = job.statements[int(number) - 1]
         assert other.line() == text and isinstance(other, Motif) and other.panel.group is motif.panel.group, text

@@ -1,6 +1,6 @@
 #!/usr/bin/env python3
 """Holds $PROGRAM, with no options, to a length and a time on large orders of one armchair."""
-from example_orders import hold, order
+from helpers.examples import hold, order
 
 # These targets are what the chairs take as separate jobs.
 hold("24 armchairs", order("armchair", 24), "7716", margin="1.01")

@@ -4,8 +4,8 @@ import re
 from fractions import Fraction
 from xml.etree import ElementTree
 
-from command import cutting_list, output
-from drawn_jobs import EDGES, Job, Mark
+from helpers.command import cutting_list, output
+from helpers.drawn_jobs import EDGES, Job, Mark
 
 SVG = "{http://www.w3.org/2000/svg}"
 CLOCKWISE_DEGREES = {"up": 0, "right": 90, "down": 180, "left": 270}

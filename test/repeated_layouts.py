@@ -2,8 +2,8 @@
 """Tests that an order is about as short as cutting the layout for a few of its copies again and again."""
 from fractions import Fraction
 
-from drawn_jobs import Order
-from rules import measure
+from helpers.drawn_jobs import Order
+from helpers.measure import measure
 
 GAP = Fraction("0.5")
 

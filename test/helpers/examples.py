@@ -1,21 +1,26 @@
-"""Makes large orders of the examples for the scripts, and holds them to a length and a time."""
+"""Reads the examples, makes large orders of them, and holds those to a length and a time."""
 import os
 import re
 from fractions import Fraction
+from functools import cache
 from pathlib import Path
 
-from command import cutting_list
+from helpers.command import cutting_list
 
-EXAMPLES = Path(__file__).resolve().parent.parent / "examples"
+EXAMPLES = Path(__file__).resolve().parents[2] / "examples"
 
 # An order may take 30 seconds where one chair takes a little over two. A ratio of processor time
 # holds on a slow or a busy machine too.
 MAX_TIME_IN_CHAIRS = 12
 
 
-def order(example, count, narrowing=0):
+def example(name):
+    return (EXAMPLES / f"{name}.job").read_text()
+
+
+def order(furniture, count, narrowing=0):
     """Copies of an example, each with its own names, and with panels this much narrower than the last."""
-    lines = (EXAMPLES / f"{example}.job").read_text().splitlines()
+    lines = example(furniture).splitlines()
     job = [line for line in lines if line.startswith("fabric")]
     for copy in range(count):
         for line in lines:
@@ -40,11 +45,13 @@ def length_and_time(job):
     return length, os.times().children_user - before
 
 
+@cache
+def chair_time():
+    return length_and_time(order("armchair", 1))[1]
+
+
 def hold(what, job, target, margin):
     length, time = length_and_time(job)
-    print(f"{what}: {float(length)} against {target}, in the time of {time / chair_time:.1f} chairs")
+    print(f"{what}: {float(length)} against {target}, in the time of {time / chair_time():.1f} chairs")
     assert length <= Fraction(target) * Fraction(margin), what
-    assert time <= MAX_TIME_IN_CHAIRS * chair_time, what
-
-
-_, chair_time = length_and_time(order("armchair", 1))
+    assert time <= MAX_TIME_IN_CHAIRS * chair_time(), what

@@ -1,7 +1,7 @@
 """Measures the cutting list for a drawn job against the spec's rules, with none of the program's code."""
 from fractions import Fraction
 
-from command import cutting_list
+from helpers.command import cutting_list
 
 
 def measure(job, effort):

@@ -8,6 +8,9 @@ from fractions import Fraction
 Cut = namedtuple("Cut", "x y width length top_faces")
 CuttingList = namedtuple("CuttingList", "summary length width percent center cuts")
 
+# What a contradiction misses by if one number in the job is off by the least that can be written.
+LEAST_MISS = r"(?:0 across and 0\.0001|0\.0001 across and 0) along"
+
 
 def run(text, *options):
     command = [os.environ["PROGRAM"], *options]
@@ -33,16 +36,17 @@ def cutting_list(text, *options):
     return CuttingList(lines[0], *map(Fraction, totals), center, cuts)
 
 
-def contradictions(text, miss):
+def contradictions(text, subject, miss):
     """Returns the numbers and the texts of the lines that each contradiction names, and of the motif
-    lines that are only listed."""
+    lines that are only listed. Every heading has to blame `subject`, which is "seams" or "lines", and
+    give a miss that matches the regular expression `miss`."""
     result = run(text)
     assert (result.returncode, result.stdout) == (1, ""), result.stderr
     reports, _, listed = result.stderr.partition("These motif lines can't be placed either, perhaps for the same reason:\n")
-    opening, *conflicts = re.split(f"These lines contradict each other, and the pattern misses by {miss}:\n", reports)
+    opening, *conflicts = re.split(f"These {subject} contradict each other, and the pattern misses by {miss}:\n", reports)
     assert opening == "cutplan: this job has no layout.\n" and conflicts, result.stderr
     return [named_lines(conflict) for conflict in conflicts], named_lines(listed)
 
 
 def named_lines(text):
-    return re.findall(r"  line (\d+): (.*)\n", text)
+    return [re.fullmatch(r"  line (\d+): (.*)\n", line).groups() for line in text.splitlines(keepends=True)]
