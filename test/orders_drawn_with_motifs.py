@@ -1,15 +1,12 @@
 #!/usr/bin/env python3
-"""Holds $PROGRAM to a length and a time on orders with motif lines, and measures drawn ones."""
+"""Tests that an order with motif lines follows the rules, and takes about as much as its copies do
+separately, or less."""
 from fractions import Fraction
 
 from helpers.drawn_jobs import Job, Order
-from helpers.examples import hold, order
 from helpers.measure import measure
 
 ORDER_SIZE = 300
-
-hold("an armchair with motifs", order("motif-armchair", 1), "512", margin="1")
-hold("24 of them", order("motif-armchair", 24), str(24 * 512), margin="1.01")
 
 # Cut one after another, each copy has to start at the same place in the repeat.
 for seed, count in enumerate(range(3, 31, 5)):

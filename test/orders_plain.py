@@ -1,5 +1,5 @@
 #!/usr/bin/env python3
-"""Holds $PROGRAM, with no options, to a length and a time on large orders of one armchair."""
+"""Holds $PROGRAM, with no options, to a length and a time on orders with no gap or motif lines."""
 from helpers.examples import hold, order
 
 # These targets are what the chairs take as separate jobs.
