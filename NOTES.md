@@ -48,7 +48,8 @@ These hold however large the job is, and however its layout is shortened.
 ### Leaving a gap
 - Cuts that lie corner to corner need the whole gap across or the whole gap along. The diagonal between
   them doesn't count.
-- A gap may be wider than the fabric, and then no two cuts lie side by side.
+- A gap is never a reason to refuse a job. It may be wider than the fabric, and then no two cuts lie side
+  by side.
 
 ### Searching for a short layout
 - More effort or a smaller gap may give a longer layout, since each is a search of its own.
