@@ -417,9 +417,7 @@ fn read_fabric_and_panels(statements: [Statement]) -> (Fabric?, Panels) {
   claim if succeeds { has_fabric_and_panels(statements, result.0, result.1.all) }
 
   var fabric: Fabric? = none, panels = Panels {}
-  for at, statement in statements {
-    invariant has_fabric_and_panels(statements[..at], fabric, panels.all)
-
+  for statement in statements {
     on_line(statement.line, () => match statement.keyword {
       "fabric" => {
         if fabric is not none { fail BadLine { message: "a job has only one fabric" } }
